@@ -36,4 +36,19 @@ typedef struct {
 // it for all of their days. Returns false if the file couldn't be written.
 bool promo_write(FILE *out, int64_t store, const promo_group *groups, size_t group_count);
 
+typedef struct promo_file promo_file;
+typedef struct { size_t line; const char *reason; } promo_error;
+
+// Reads a store's file. Returns NULL and fills in `error` if the file is damaged, is for another
+// store, or has a product in two groups on one day.
+promo_file *promo_read(const uint8_t *bytes, size_t size, int64_t store, promo_error *error);
+void promo_free(promo_file *file);
+
+// Some units of one product, with the shelf price of each in centavos.
+typedef struct { int64_t product, count, shelf; } promo_line;
+
+// Returns what a basket costs on a day, in centavos. A group's units are put into sets from the
+// dearest down, so the order of scanning doesn't matter. No deal ever raises a price.
+int64_t promo_price(const promo_file *file, int64_t day, const promo_line *lines, size_t line_count);
+
 #endif

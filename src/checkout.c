@@ -1,6 +1,6 @@
 // The C side of checkout.stet. It only converts values, and leaves the work to c/.
 // files: c
-// cc: -Ic c/promo_write.c
+// cc: -Ic c/promo_write.c c/promo_read.c
 #include <stdlib.h>
 #include "promo.h"
 #include "stet.h"
@@ -43,4 +43,33 @@ static Bytes checkout_old_write(int64_t store, GroupList groups) {
   Bytes file = stet_bytes(text, size);
   free(text);
   return file;
+}
+
+static int64_t price_of(const promo_file *file, Basket basket) {
+  promo_line *lines = calloc(basket.lines.size + 1, sizeof *lines);
+  if (!lines) abort();
+  for (size_t i = 0; i < basket.lines.size; i++) {
+    Line line = basket.lines.data[i];
+    lines[i] = (promo_line){line.product, line.count, line.shelf.units};
+  }
+
+  int64_t total = promo_price(file, day_of(basket.day), lines, basket.lines.size);
+  free(lines);
+  return total;
+}
+
+static StetOutcome checkout_ring_up(Bytes bytes, int64_t store, BasketList baskets,
+                                    StetOutcome ok(ReaisList result)) {
+  promo_error error;
+  promo_file *file = promo_read(bytes.data, bytes.size, store, &error);
+  if (!file) {
+    return fail_with_BadFile((BadFile){.line = error.line, .reason = stet_string(error.reason)});
+  }
+
+  ReaisList totals = {0};
+  for (size_t i = 0; i < baskets.size; i++) {
+    stet_push(&totals, (Reais){price_of(file, baskets.data[i])});
+  }
+  promo_free(file);
+  return ok(totals);
 }

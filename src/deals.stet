@@ -8,6 +8,7 @@ pub type Reais = Decimal(2)
 pub type Price = Reais where 0.01 <= it <= 999_999.99
 pub type Percent = Int where 1 <= it <= 99
 pub type SetSize = Int where 2 <= it <= 99
+pub type Count = Int where 1 <= it <= 9999
 
 pub type Deal = discount(Discount) | mix(Mix)
 
