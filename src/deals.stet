@@ -27,3 +27,28 @@ pub fn SetCharge.suits(self, size: Int) -> Bool {
     :bundle(_) => true
   }
 }
+
+// What one unit costs with this discount. A fraction of a centavo goes to the customer.
+pub fn Discount.unit_price(self, shelf: Price) -> Reais {
+  claim 0.00 <= result <= shelf
+  claim if self is :special(price) { result <= price and (result == price or result == shelf) }
+
+  // The customer gets at least the advertised percentage, and less than a centavo more.
+  claim if self is :percent_off(percent) {
+    0 <= (shelf - result).units * 100 - shelf.units * percent < 100
+  }
+
+  match self {
+    :percent_off(percent) => Reais.units(shelf.units * (100 - percent) / 100)
+    :special(price) => min(price, shelf)
+  }
+}
+
+// What a unit adds to the price of a set, where place 0 is the set's dearest unit. The first unit
+// carries all of a bundle's price.
+pub fn Mix.share(self, place: Int, shelf: Price) -> Reais {
+  match @charge {
+    :pay_for(paid) => if place < paid { shelf } else { 0.00 }
+    :bundle(price) => if place == 0 { price } else { 0.00 }
+  }
+}

@@ -1,0 +1,49 @@
+// What head office has planned for one store.
+
+import time
+import ./checkout { Line }
+import ./deals { Count, Deal, OfferId, Price, Product, Store }
+
+pub data Offer {
+  id: OfferId,
+  name: Text,
+  deal: Deal,
+  products: Set<Product>,
+  first: time.Date,
+  last: time.Date,
+} where first <= last
+
+pub fn Offer.runs_on(self, day: time.Date) -> Bool { @first <= day <= @last }
+
+// An offer's position in its plan.
+pub type OfferIndex = Size
+
+pub type Plan {
+  pub readonly store: Store,
+  pub readonly shelf: Map<Product, Price>,
+  pub readonly offers: List<Offer>,  // Each has just the products that the store sells.
+  pub readonly offers_by_product: Map<Product, List<OfferIndex>>,
+}
+
+pub fn Plan.new(store: Store, take shelf: Map<Product, Price>, take offers: List<Offer>) -> Plan {
+  var offers_by_product = Map<Product, List<OfferIndex>>()
+  for at, edit offer in offers {
+    offer.products.retain(product => shelf.has(product))
+    for product in offer.products { offers_by_product.get_or_insert(product, []).push(at) }
+  }
+
+  Plan { store, shelf, offers, offers_by_product }
+}
+
+// The offers that name a product, on any day, in the order of the plan.
+pub fn Plan.offers_of(self, product: Product) -> [OfferIndex] {
+  if @offers_by_product.get(product) is some(found) { found } else { [] }
+}
+
+pub fn Plan.price_of(self, product: Product) -> Price {
+  @shelf.get(product) else panic("the store sells every product of its offers")
+}
+
+pub fn Plan.line(self, product: Product, count: Count) -> Line {
+  Line { product, count, shelf: @price_of(product) }
+}
