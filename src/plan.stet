@@ -47,3 +47,12 @@ pub fn Plan.price_of(self, product: Product) -> Price {
 pub fn Plan.line(self, product: Product, count: Count) -> Line {
   Line { product, count, shelf: @price_of(product) }
 }
+
+pub fn Plan.is_mix(self, at: OfferIndex) -> Bool { @offers[at].deal is :mix(_) }
+
+// The other offers that share a product with this one, on any day, in the order of the plan.
+pub fn Plan.overlapping(self, at: OfferIndex) -> List<OfferIndex> {
+  var others = Set<OfferIndex>()
+  for product in @offers[at].products { others.extend(@offers_of(product)) }
+  others.keys().filter(other => other != at).sorted()
+}
