@@ -17,16 +17,30 @@ pub data Clash { first: OfferIndex, second: OfferIndex, shared: List<Product> }
 // The needed offers can be written as groups only if there are no clashes.
 pub data Day { needed: List<Needed>, dropped: List<Dropped>, clashes: List<Clash> }
 
-pub fn day(plan: Plan, date: time.Date) -> Day {
-  var beaten = Set<OfferIndex>()
+pub fn day(plan: Plan, date: time.Date) -> Day { day_without(plan, date, Set()) }
 
+// The offers that are `gone` have been dropped already, and the rest match them on every basket.
+fn day_without(plan: Plan, date: time.Date, gone: Set<OfferIndex>) -> Day {
   // Offers are dropped one at a time, so that two equal ones can't each excuse the other. Going
   // backward keeps the earlier one.
+  var beaten = copy gone
   for at, offer in reverse plan.offers {
-    if offer.runs_on(date) and is_beaten(plan, date, at, beaten) { beaten.add(at) }
+    if offer.runs_on(date) and not gone.has(at) and is_beaten(plan, date, at, beaten) {
+      beaten.add(at)
+    }
   }
 
-  arrange(plan, date, beaten)
+  settled = arrange(plan, date, beaten)
+  clash = settled.clashes.first() else return settled
+
+  // An offer in the clash may only be needed because its equal was dropped in its place.
+  for at in [clash.first, clash.second] {
+    if not is_beaten(plan, date, at, gone) { continue }
+    other_way = day_without(plan, date, gone.union(Set.of([at])))
+    if other_way.clashes.is_empty() { return other_way }
+  }
+
+  settled
 }
 
 // Whether this is a mix-and-match offer that the day's others match on every basket, with no help

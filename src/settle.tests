@@ -65,3 +65,37 @@ test "nobody pays more for what was dropped or split" (seed: u64) {
     expect model_price(kept, basket) == model_price(plan.offers, basket)
   }
 }
+
+// Lime is too cheap for either bundle to help it, so the two are equal, but only one is in the way.
+test "of two equal offers, the one that would clash is dropped" {
+  wide = offer(1, bundle(2, 11.00), [grape, lime])
+  narrow = offer(2, bundle(2, 11.00), [grape])
+  limes = offer(3, percent_off(10), [lime])
+  result = settled(each([wide, narrow, limes], [narrow, wide, limes]))
+  expect result.clashes == []
+  expect result.needed.map(needed => needed.products) == [[grape], [lime]]
+}
+
+// Whether the checkout is always right with just these mix-and-match offers, each of them whole,
+// and with the discounts on all other products.
+fn is_workable(plan: Plan, mixes: [Offer]) -> Bool {
+  grouped = mixes.flat_map(mix => mix.products.keys())
+  taken = Set.of(grouped)
+  if taken.size < grouped.size { return false }
+
+  discounts = plan.offers
+    .filter(other => other.deal is :discount(_))
+    .map(other => Offer { ..other, products: other.products.difference(taken) })
+  all_baskets(plan, march(1), most_units: largest_set)
+    .all(basket => model_price(discounts + mixes, basket) == model_price(plan.offers, basket))
+}
+
+test "there's a clash only if no choice of whole offers would work" (seed: u64) {
+  plan = random_plan(seed)
+  var choices: List<List<Offer>> = [[]]
+  for mix in plan.offers.filter(other => other.deal is :mix(_)) {
+    choices += choices.map(choice => choice + [mix])
+  }
+
+  expect day(plan, march(1)).clashes.is_empty() == choices.any(choice => is_workable(plan, choice))
+}
