@@ -1,0 +1,60 @@
+// Finds the baskets that expose a clash: one for each offer, which is overcharged if that offer
+// gives way to the other.
+
+import ./advantage
+import ./advertised { lowest_total, price_alone }
+import ./checkout { Line }
+import ./deals { Mix, Product, Reais }
+import ./plan { OfferIndex, Plan }
+import ./settle { Day }
+
+// A basket that a customer would be overcharged for without this offer.
+pub data Sample { offer: OfferIndex, lines: List<Line>, advertised: Reais, without_offer: Reais }
+
+pub data Conflict { shared: List<Product>, first: Sample, second: Sample }
+
+pub fn explain(plan: Plan, day: Day) -> List<Conflict> {
+  kept = Set.of(day.needed.map(needed => needed.offer))
+  day.clashes.map(clash => Conflict {
+    shared: clash.shared,
+    first: sample(plan, kept, clash.first, clash.shared[0]),
+    second: sample(plan, kept, clash.second, clash.shared[0]),
+  })
+}
+
+fn sample(plan: Plan, kept: Set<OfferIndex>, offer: OfferIndex, shared: Product) -> Sample {
+  :mix(mix) = plan.offers[offer].deal else {
+    // One unit in a mix-and-match group rings up at its shelf price.
+    return Sample {
+      offer,
+      lines: [plan.line(shared, 1)],
+      advertised: price_alone(plan, shared, at => kept.has(at)),
+      without_offer: plan.price_of(shared),
+    }
+  }
+
+  lines = telling_set(plan, offer, mix, shared, at => at != offer and kept.has(at))
+  Sample {
+    offer,
+    advertised: lowest_total(plan, lines, at => kept.has(at)),
+    without_offer: lowest_total(plan, lines, at => at != offer and kept.has(at)),
+    lines,
+  }
+}
+
+// A set with the shared product in it also shows why that product can't just be left out.
+fn telling_set(
+  plan: Plan,
+  offer: OfferIndex,
+  mix: Mix,
+  shared: Product,
+  is_rival: fn(OfferIndex) -> Bool,
+) -> List<Line> {
+  for other in plan.offers[offer].products {
+    if other == shared { continue }
+    lines: List<Line> = [plan.line(other, mix.size - 1), plan.line(shared, 1)]
+    if advantage.is_cheaper(plan, mix, lines, is_rival) { return lines }
+  }
+
+  advantage.find(plan, offer, mix, is_rival) else panic("an offer is kept only if a set needs it")
+}
