@@ -1,0 +1,66 @@
+import ./checkout { Checkout }
+import ./file_format
+import ./model { all_baskets, largest_set, model_price, random_plan }
+import ./samples {
+  grape, group, juice_plan, mango, march, offer, orange, pay_for, percent_off, special,
+}
+
+fn days(first: Int, last: Int) -> Period { Period { first: march(first), last: march(last) } }
+
+test "an offer makes way for a better one, and then comes back" {
+  schedule = of(juice_plan([
+    offer(1, percent_off(10), [orange, grape], 1, 31),
+    offer(2, special(5.00), [grape], 10, 12),
+    offer(3, pay_for(3, 2), [mango], 5, 20),
+    offer(4, percent_off(50), [mango], 11, 11),
+  ]))
+  expect schedule.groups == [
+    group(1, percent_off(10), [orange, grape], 1, 9),
+    group(3, pay_for(3, 2), [mango], 5, 10),
+    group(1, percent_off(10), [orange], 10, 12),
+    group(2, special(5.00), [grape], 10, 12),
+    group(4, percent_off(50), [mango], 11, 11),
+    group(3, pay_for(3, 2), [mango], 12, 20),
+    group(1, percent_off(10), [orange, grape], 13, 31),
+  ]
+  expect schedule.dropped
+    == [Dated { period: days(11, 11), value: Dropped { offer: 2, beaten_by: [3] } }]
+  expect schedule.conflicts == []
+}
+
+test "offers conflict on just the days that they share" {
+  juice = offer(1, pay_for(3, 2), [orange, grape], 1, 7)
+  conflict_days = List.filled_by(3, at => {
+    flavor = offer(2, percent_off(10), [grape], 6 + at, 14)
+    of(juice_plan([juice, flavor])).conflicts.map(conflict => conflict.period)
+  })
+
+  expect conflict_days == [[days(6, 7)], [days(7, 7)], []]
+}
+
+test "an offer can run from the first date to the last" {
+  first = time.Date.of(0, 1, 1) else panic("that's a date")
+  last = time.Date.of(9999, 12, 31) else panic("that's a date")
+  forever = Offer { ..offer(1, special(1.00), [grape]), first, last }
+  expect of(juice_plan([forever, offer(2, special(2.00), [grape])])).groups
+    == [Group { ..group(1, special(1.00), [grape]), first, last }]
+}
+
+test "a store with no offers has no groups" {
+  expect of(juice_plan([])) == Schedule { groups: [], dropped: [], conflicts: [] }
+}
+
+test "with no conflict, the checkout charges the advertised price for any basket on any day" (
+  seed: u64,
+) {
+  plan = random_plan(seed, days: 4)
+  schedule = of(plan)
+  if not schedule.conflicts.is_empty() { return }
+
+  file = file_format.encode(plan.store, schedule.groups)
+  for day in 0..=5 {
+    baskets = all_baskets(plan, march(day), most_units: largest_set + 1)
+    expect Checkout.ring_up(file, plan.store, baskets)
+      == baskets.map(basket => model_price(plan.offers, basket))
+  }
+}
