@@ -10,7 +10,7 @@ pub data Group {
   last: time.Date,
   deal: Deal,
   products: List<Product>,
-}
+} where first <= last
 
 // Some units of one product, with the shelf price of each.
 pub data Line { product: Product, count: Count, shelf: Price }

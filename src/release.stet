@@ -1,0 +1,161 @@
+// The gate that a file has to pass. It trusts nothing about how the groups were made, and only this
+// module can create a Release.
+
+import time
+import ./checkout { BadFile, Checkout, Group }
+import ./deals { OfferId, Product, Reais, Store }
+import ./file_format
+import ./plan { Offer, Plan }
+import ./test_baskets { TestBasket }
+
+pub type Release { pub readonly store: Store, pub readonly file: List<u8> }
+
+pub data Mismatch { expected: TestBasket, charged: Reais }
+
+// Head office's own baskets can be mispriced. Anything else here would be a bug.
+pub type Refusal =
+  | product_in_two_groups
+  | not_as_offered
+  | unreadable(BadFile)
+  | mispriced(List<Mismatch>)
+
+// The groups have to be in order of first day.
+pub fn approve(plan: Plan, groups: [Group], tests: [TestBasket]) -> Release {
+  claim if succeeds { result.store == plan.store }
+  claim if succeeds { result.file == file_format.encode(plan.store, groups) }
+
+  // No product belongs to two groups on one day.
+  claim if succeeds { is_exclusive(groups) }
+
+  // Each group keeps to an offer's deal, days and products, and a mix-and-match is whole.
+  claim if succeeds {
+    every group in groups {
+      any offer in plan.offers { keeps_to(group, offer) }
+    }
+  }
+
+  // The checkout has read these very bytes, and charged the advertised price for every basket.
+  claim if succeeds {
+    any Checkout.ring_up(file, store, baskets) returned totals {
+      file == result.file
+        and store == plan.store
+        and baskets == tests.map(tested => tested.basket)
+        and every at in 0..tests.size { totals[at] == tests[at].advertised }
+    }
+  }
+
+  if not has_one_group_a_day(groups) { fail Refusal.product_in_two_groups }
+  if not are_as_offered(groups, plan.offers) { fail Refusal.not_as_offered }
+
+  file = file_format.encode(plan.store, groups)
+  totals = Checkout.ring_up(file, plan.store, tests.map(tested => tested.basket)) catch e {
+    fail Refusal.unreadable(e)
+  }
+
+  mismatches = find_mismatches(tests, totals)
+  if not mismatches.is_empty() { fail Refusal.mispriced(mismatches) }
+  Release { store: plan.store, file }
+}
+
+fn find_mismatches(tests: [TestBasket], totals: [Reais]) -> List<Mismatch> {
+  require totals.size == tests.size
+  claim result.is_empty() == every at in 0..tests.size { totals[at] == tests[at].advertised }
+
+  var mismatches = List<Mismatch>()
+  for at, expected in tests {
+    charged = totals[at]
+    if charged != expected.advertised { mismatches.push(Mismatch { expected, charged }) }
+  }
+
+  mismatches
+}
+
+// Of two groups that have the same product, one ends before the other begins.
+pub spec fn is_exclusive(groups: [Group]) -> Bool {
+  every later in 0..groups.size {
+    every earlier in 0..later {
+      every product in groups[later].products {
+        if groups[earlier].products.has(product) { groups[earlier].last < groups[later].first }
+      }
+    }
+  }
+}
+
+fn has_one_group_a_day(groups: [Group]) -> Bool {
+  claim if result { is_exclusive(groups) }
+
+  var taken_until = Map<Product, time.Date>()
+  for at, group in groups {
+    invariant is_exclusive(groups[..at])
+    invariant every earlier in 0..at {
+      every product in groups[earlier].products {
+        taken_until.get(product) is some(last) and groups[earlier].last <= last
+      }
+    }
+
+    if not reserve(edit taken_until, group) { return false }
+  }
+
+  true
+}
+
+// Takes a group's products until its last day, unless one is still taken on its first.
+fn reserve(edit taken_until: Map<Product, time.Date>, group: Group) -> Bool {
+  claim if result {
+    every product in group.products {
+      taken_until.get(product) == group.last
+        and if (old taken_until).get(product) is some(last) { last < group.first }
+    }
+  }
+
+  claim every other: Product {
+    if not group.products.has(other) { taken_until.get(other) == (old taken_until).get(other) }
+  }
+
+  for product in group.products {
+    if taken_until.get(product) is some(last) and group.first <= last { return false }
+  }
+
+  for product in group.products { taken_until[product] = group.last }
+  true
+}
+
+pub spec fn keeps_to(group: Group, offer: Offer) -> Bool {
+  group.offer == offer.id
+    and group.deal == offer.deal
+    and offer.first <= group.first
+    and group.last <= offer.last
+    and every product in group.products { offer.products.has(product) }
+    and if offer.deal is :mix(_) {
+      every product in offer.products { group.products.has(product) }
+    }
+}
+
+fn are_as_offered(groups: [Group], offers: [Offer]) -> Bool {
+  claim if result {
+    every group in groups {
+      any offer in offers { keeps_to(group, offer) }
+    }
+  }
+
+  var position = Map<OfferId, Size>()
+  for at, offer in offers { position[offer.id] = at }
+
+  for group in groups {
+    at = position.get(group.offer) else return false
+    if not is_as_offered(group, offers[at]) { return false }
+  }
+
+  true
+}
+
+fn is_as_offered(group: Group, offer: Offer) -> Bool {
+  claim result == keeps_to(group, offer)
+
+  if group.offer != offer.id or group.deal != offer.deal { return false }
+  if group.first < offer.first or offer.last < group.last { return false }
+
+  products = Set.of(group.products)
+  offer.products.has_all(products)
+    and (offer.deal is not :mix(_) or products.has_all(offer.products))
+}

@@ -1,0 +1,65 @@
+import ./model { random_plan }
+import ./samples {
+  basket, grape, group, juice_plan, lime, mango, offer, orange, pay_for, percent_off,
+}
+import ./schedule
+import ./test_baskets
+
+fn two_offers() -> Plan {
+  juice_plan([offer(1, pay_for(3, 2), [orange, grape]), offer(2, percent_off(10), [grape, lime])])
+}
+
+fn juice(first: Int = 1, last: Int = 7) -> Group {
+  group(1, pay_for(3, 2), [orange, grape], first, last)
+}
+
+test "a product can move to another group on the next day, but not on the same day" {
+  _ = approve(two_offers(), [juice(1, 3), group(2, percent_off(10), [grape], 4, 7)], [])
+  expect approve(
+    two_offers(),
+    [juice(1, 4), group(2, percent_off(10), [grape], 4, 7)],
+    [],
+  ) fails Refusal.product_in_two_groups
+}
+
+test "a split mix-and-match is refused, as is anything that wasn't offered" {
+  wrong = each(
+    group(1, pay_for(3, 2), [orange]),
+    group(1, pay_for(3, 2), [orange, grape, mango]),
+    group(1, pay_for(2, 1), [orange, grape]),
+    group(3, pay_for(3, 2), [orange, grape]),
+    juice(0, 7),
+    juice(1, 8),
+  )
+  expect approve(two_offers(), [wrong], []) fails Refusal.not_as_offered
+}
+
+test "one centavo either way holds the file back" {
+  plan = two_offers()
+  three = basket(plan, [(2, orange), (1, grape)])
+  right = TestBasket { basket: three, advertised: 14.00 }
+  expect approve(plan, [juice()], [right]).file == file_format.encode(7, [juice()])
+
+  wrong = TestBasket { basket: three, advertised: if each(true, false) { 13.99 } else { 14.01 } }
+  _ = approve(plan, [juice()], [right, wrong]) catch e {
+    expect e == :mispriced([Mismatch { expected: wrong, charged: 14.00 }])
+    return
+  }
+
+  expect false
+}
+
+test "a file that the checkout can't read is refused" {
+  expect approve(two_offers(), [group(2, percent_off(10), [])], []) fails Refusal.unreadable(_)
+}
+
+test "every schedule that has no conflict is approved" (seed: u64) {
+  plan = random_plan(seed, days: 6)
+  planned = schedule.of(plan)
+  tests = test_baskets.generate(plan)
+  if planned.conflicts.is_empty() {
+    _ = approve(plan, planned.groups, tests)
+  } else {
+    expect approve(plan, planned.groups, tests) fails Refusal.product_in_two_groups
+  }
+}
