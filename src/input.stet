@@ -1,0 +1,108 @@
+// Reads head office's three tables. README.md describes their columns.
+
+import time
+import ./checkout { Basket, Line }
+import ./deals { OfferId, Price, Product, Store }
+import ./notation
+import ./plan { Offer, Plan }
+import ./sheet { Row }
+import ./test_baskets { TestBasket }
+
+pub data Prices { shelves: Map<Store, Map<Product, Price>>, names: Map<Product, Text> }
+pub data Listing { offer: Offer, stores: Set<Store> }
+
+const a_store = "a store from 1 to 9999"
+const a_product = "a barcode of up to 13 digits"
+const a_price = "a price from 0,01 to 999999,99"
+const a_deal = "a deal such as 10% off, R$ 5,99, 3 for 2 or 3 for R$ 10,00"
+pub const an_item = "an item such as 2x7891000000011"
+
+pub fn prices(text: Str) -> Prices {
+  var shelves = Map<Store, Map<Product, Price>>(), names = Map<Product, Text>()
+  sheet.each_row(text, ["store", "product", "name", "price"], row => {
+    store = row.value("store", a_store, notation.store)
+    product = row.value("product", a_product, notation.product)
+    edit shelf = shelves.get_or_insert(store, Map())
+    if shelf.has(product) {
+      fail row.mistake("store {store} already has a price for {product}")
+    }
+
+    shelf[product] = row.value("price", a_price, notation.price)
+    if not names.has(product) { names[product] = row.text("name") }
+  })
+
+  Prices { shelves, names }
+}
+
+pub fn offers(text: Str, known: Prices) -> List<Listing> {
+  var listings = List<Listing>(), ids = Set<OfferId>()
+  sheet.each_row(text, ["offer", "name", "deal", "products", "stores", "from", "to"], row => {
+    offer = offer_in(row, known)
+    if ids.has(offer.id) { fail row.mistake("there's already an offer {offer.id}") }
+    ids.add(offer.id)
+    listings.push(Listing { offer, stores: stores_in(row, known) })
+  })
+
+  listings
+}
+
+fn offer_in(row: Row, known: Prices) -> Offer {
+  id = row.value("offer", "a number from 1 to 999999", notation.offer_id)
+  deal = row.value("deal", a_deal, notation.deal)
+  (first, last) = (day_in(row, "from"), day_in(row, "to"))
+  if last < first { fail row.mistake("the offer ends before it begins") }
+
+  // A mistyped barcode would quietly leave a product out of its offer.
+  products = row.values("products", a_product, notation.product)
+  for product in products {
+    if not known.names.has(product) { fail row.mistake("no store has a price for {product}") }
+  }
+
+  Offer { id, name: row.text("name"), deal, products: Set.of(products), first, last }
+}
+
+fn stores_in(row: Row, known: Prices) -> Set<Store> {
+  if row.text("stores") == "all" { return Set.of(known.shelves.keys()) }
+
+  stores = row.values("stores", "all, or {a_store}", notation.store)
+  for store in stores {
+    if not known.shelves.has(store) { fail row.mistake("store {store} has no prices") }
+  }
+
+  Set.of(stores)
+}
+
+fn day_in(row: Row, column: Str) -> time.Date {
+  row.value(column, "a date such as 31/03/2027", notation.date)
+}
+
+pub fn baskets(text: Str, known: Prices) -> Map<Store, List<TestBasket>> {
+  var by_store = Map<Store, List<TestBasket>>()
+  sheet.each_row(text, ["store", "date", "items", "advertised"], row => {
+    store = row.value("store", a_store, notation.store)
+    shelf = known.shelves.get(store) else fail row.mistake("store {store} has no prices")
+    lines = row.values("items", an_item, notation.item).map(((count, product)) => Line {
+      product,
+      count,
+      shelf: shelf.get(product) else fail row.mistake("store {store} has no price for {product}"),
+    })
+
+    by_store.get_or_insert(store, []).push(TestBasket {
+      basket: Basket { day: day_in(row, "date"), lines },
+      advertised: row.value("advertised", "an amount such as 14,00", notation.amount),
+    })
+  })
+
+  by_store
+}
+
+pub fn plan_for(store: Store, known: Prices, listings: [Listing]) -> Plan {
+  // A store's plan has all of its own offers, and nobody else's.
+  claim result.store == store
+  claim result.offers.map(offer => offer.id)
+    == listings.filter(listing => listing.stores.has(store)).map(listing => listing.offer.id)
+
+  shelf = known.shelves.get(store) else panic("the store came from the price list")
+  own = listings.filter(listing => listing.stores.has(store))
+  Plan.new(store, shelf, own.map(listing => listing.offer))
+}

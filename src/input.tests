@@ -1,0 +1,90 @@
+import ./samples { basket, grape, offer, orange, pay_for, special }
+
+const price_list = """
+  store;product;name;price
+  7;11;Suco de laranja;6,00
+  7;12;Suco de uva;8,00
+  8;11;Suco de laranja;6,50
+  """
+
+const offer_columns = "offer;name;deal;products;stores;from;to\n"
+const basket_columns = "store;date;items;advertised\n"
+
+test "a store gets its own offers, with the products that it sells" {
+  known = prices(price_list)
+  listings = offers(
+    offer_columns + """
+      1;offer 1;3 for 2;11 12 11;all;01/03/2027;07/03/2027
+      2;offer 2;R$ 5,99;11;8;2027-03-02;2027-03-02
+      """,
+    known,
+  )
+  expect plan_for(7, known, listings).offers == [offer(1, pay_for(3, 2), [orange, grape])]
+  expect plan_for(8, known, listings).offers
+    == [offer(1, pay_for(3, 2), [orange]), offer(2, special(5.99), [orange], 2, 2)]
+  expect plan_for(8, known, listings).price_of(orange) == 6.50
+}
+
+test "a table may have commas, a byte-order mark, empty rows and other columns" {
+  known = prices("\u{feff}Price ,aisle,Name,Product,Store\r\n,,,,\r\n\"6,00\",3,Açaí, 11,7\r\n")
+  expect known.shelves.get(7)?.get(orange) == 6.00 and known.names.get(orange) == "Açaí"
+}
+
+test "head office's baskets are read with their store's prices" {
+  known = prices(price_list)
+  expect baskets(basket_columns + "7;02/03/2027;2x11 12;14,00", known).get(7) == [
+    TestBasket {
+      basket: basket(plan_for(7, known, []), [(2, orange), (1, grape)], day: 2),
+      advertised: 14.00,
+    },
+  ]
+}
+
+fn mistake(read: fn() fails sheet.Mistake) -> Text {
+  read() catch e { return "{e.line}: {e.message}" }
+  "accepted"
+}
+
+fn price_mistake(text: Str) -> Text {
+  mistake(() => { _ = prices(text) })
+}
+
+fn offer_mistake(rows: Str) -> Text {
+  mistake(() => { _ = offers(offer_columns + rows, prices(price_list)) })
+}
+
+fn basket_mistake(rows: Str) -> Text {
+  mistake(() => { _ = baskets(basket_columns + rows, prices(price_list)) })
+}
+
+test "a mistake in the prices is reported with its line" {
+  expect price_mistake("") == "1: there's no column named store"
+  expect price_mistake("store;product;name") == "1: there's no column named price"
+  expect price_mistake(price_list + "\n7;11;x;1,00") == "5: store 7 already has a price for 11"
+  expect price_mistake(price_list + "\n7;13;x;1.500")
+    == "5: price: expected a price from 0,01 to 999999,99, but got \"1.500\""
+  expect price_mistake(price_list + "\n7;13;x").starts_with("5: ")
+}
+
+test "a mistake in an offer is reported with its line" {
+  good = "1;x;3 for 2;11;7;1/3/2027;7/3/2027\n"
+  expect offer_mistake(good) == "accepted"
+  expect offer_mistake(good + good) == "3: there's already an offer 1"
+  expect offer_mistake(good.replace(";11;", ";11 99;")) == "2: no store has a price for 99"
+  expect offer_mistake(good.replace(";7;", ";7 9;")) == "2: store 9 has no prices"
+  expect offer_mistake(good.replace(";7;", ";;"))
+    == "2: stores: expected all, or a store from 1 to 9999, but the cell is empty"
+  expect offer_mistake(good.replace("1/3", "8/3")) == "2: the offer ends before it begins"
+  expect offer_mistake(good.replace("3 for 2", "2 for 3")).starts_with("2: deal: expected a deal")
+}
+
+test "a mistake in a basket is reported with its line" {
+  expect basket_mistake("9;1/3/2027;11;6,00") == "2: store 9 has no prices"
+  expect basket_mistake("8;1/3/2027;12;6,00") == "2: store 8 has no price for 12"
+}
+
+test "a damaged table never causes a panic" (position: u8, byte: u8) {
+  var damaged = (offer_columns + "1;x;3 for R$ 2,00;11 12;7 8;1/3/2027;2027-03-07").into_bytes()
+  damaged[Int(position) % damaged.size] = byte
+  _ = mistake(() => { _ = offers(damaged.utf8_lossy(), prices(price_list)) })
+}

@@ -1,0 +1,55 @@
+// Reads the rows of a spreadsheet that was saved as CSV, and says where a mistake is.
+
+import csv
+
+pub data Mistake { line: Int, message: Text }
+
+pub type Row { reader: read csv.Reader }
+
+// The columns may be in any order, among others. Cells may be separated by semicolons or commas.
+pub fn each_row(text: Str, columns: [Text], visit: fn(Row) fails Mistake) {
+  var reader = csv.named_reader(text, csv.guess_separator(text)) catch e { fail malformed(e) }
+  reader.rename_columns(name => name.trim().lower_ascii()) catch e { fail malformed(e) }
+  for column in columns {
+    if not reader.names.has(column) {
+      fail Mistake { line: 1, message: "there's no column named {column}" }
+    }
+  }
+
+  loop {
+    has_row = reader.next() catch e { fail malformed(e) }
+    if not has_row { break }
+
+    // A spreadsheet writes an empty row as just its separators.
+    if not reader.row.all(cell => cell.is_blank()) { visit(Row { reader }) }
+  }
+}
+
+fn malformed(error: csv.ParseError) -> Mistake {
+  Mistake { line: error.line, message: "{error.kind.message()}" }
+}
+
+pub fn Row.mistake(self, message: Str) -> Mistake { Mistake { line: @reader.line, message } }
+
+pub fn Row.text(self, column: Str) -> Str {
+  (@reader.get(column) else panic("each_row was given this column")).trim()
+}
+
+// `expected` describes what `parse` accepts, as in "a price".
+pub fn Row.value<T: Owned>(self, column: Str, expected: Str, parse: fn(Str) -> T?) -> T {
+  @parsed(column, @text(column), expected, parse)
+}
+
+// Reads a cell that has one or more values, with spaces or line breaks between them.
+pub fn Row.values<T: Owned>(self, column: Str, expected: Str, parse: fn(Str) -> T?) -> List<T> {
+  words = @text(column).words().list()
+  if words.is_empty() {
+    fail @mistake("{column}: expected {expected}, but the cell is empty")
+  }
+
+  words.map(word => @parsed(column, word, expected, parse))
+}
+
+fn Row.parsed<T: Owned>(self, column: Str, text: Str, expected: Str, parse: fn(Str) -> T?) -> T {
+  parse(text) else fail @mistake("{column}: expected {expected}, but got \"{text}\"")
+}
