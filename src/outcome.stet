@@ -1,0 +1,31 @@
+// Takes one store from its plan to a released file, or to the reason that there isn't one.
+
+import ./conflicts { Conflict }
+import ./plan { Plan }
+import ./release { Refusal, Release }
+import ./schedule { Dated }
+import ./settle { Dropped }
+import ./test_baskets { TestBasket }
+
+pub type Verdict =
+  | released(Release, groups: Size, baskets: Size)
+  | in_conflict(List<Dated<Conflict>>)
+  | refused(Refusal)
+
+pub data Outcome { verdict: Verdict, dropped: List<Dated<Dropped>> }
+
+// `given` has head office's own test baskets for the store.
+pub fn of(plan: Plan, given: [TestBasket]) -> Outcome {
+  planned = schedule.of(plan)
+  dropped = planned.dropped
+  if not planned.conflicts.is_empty() {
+    return Outcome { verdict: :in_conflict(planned.conflicts), dropped }
+  }
+
+  tests = given + test_baskets.generate(plan)
+  approved = release.approve(plan, planned.groups, tests) catch refusal {
+    return Outcome { verdict: :refused(refusal), dropped }
+  }
+
+  Outcome { verdict: :released(approved, planned.groups.size, tests.size), dropped }
+}
