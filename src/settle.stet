@@ -36,7 +36,7 @@ fn day_without(plan: Plan, date: time.Date, gone: Set<OfferIndex>) -> Day {
   // An offer in the clash may only be needed because its equal was dropped in its place.
   for at in [clash.first, clash.second] {
     if not is_beaten(plan, date, at, gone) { continue }
-    other_way = day_without(plan, date, gone.union(Set.of([at])))
+    other_way = day_without(plan, date, Set.of(gone.keys() + [at]))
     if other_way.clashes.is_empty() { return other_way }
   }
 
