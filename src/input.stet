@@ -15,6 +15,7 @@ const a_store = "a store from 1 to 9999"
 const a_product = "a barcode of up to 13 digits"
 const a_price = "a price from 0,01 to 999999,99"
 const a_deal = "a deal such as 10% off, R$ 5,99, 3 for 2 or 3 for R$ 10,00"
+pub const a_date = "a date such as 31/03/2027"
 pub const an_item = "an item such as 2x7891000000011"
 
 pub fn prices(text: Str) -> Prices {
@@ -72,9 +73,7 @@ fn stores_in(row: Row, known: Prices) -> Set<Store> {
   Set.of(stores)
 }
 
-fn day_in(row: Row, column: Str) -> time.Date {
-  row.value(column, "a date such as 31/03/2027", notation.date)
-}
+fn day_in(row: Row, column: Str) -> time.Date { row.value(column, a_date, notation.date) }
 
 pub fn baskets(text: Str, known: Prices) -> Map<Store, List<TestBasket>> {
   var by_store = Map<Store, List<TestBasket>>()

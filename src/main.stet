@@ -1,4 +1,5 @@
 // promo write PRICES OFFERS OUT [--baskets FILE]
+// promo price PRICES FILE --store N --date DATE --items ITEMS
 //
 // Turns head office's overlapping offers into a promotion file for each store's checkouts.
 import cli
@@ -6,8 +7,10 @@ import cores
 import file_trees
 import io
 import system
-import ./deals { Store }
+import ./checkout { Basket, Checkout, Line }
+import ./deals { Reais, Store }
 import ./input { Listing, Prices }
+import ./notation
 import ./outcome
 import ./release { Release }
 import ./reports { Report }
@@ -18,7 +21,8 @@ import ./test_baskets { TestBasket }
 data Options { command: Command }
 
 type Command =
-  | write(Write)  // write a file for each store whose offers can be expressed
+  | write(Write)   // write a file for each store whose offers can be expressed
+  | price(RingUp)  // print what a checkout charges for a basket
 
 data Write {
   prices: cli.File,    // each store's shelf prices, as CSV
@@ -27,10 +31,22 @@ data Write {
   baskets: cli.File?,  // more test baskets with their advertised prices, as CSV
 }
 
+data RingUp {
+  prices: cli.File,  // each store's shelf prices, as CSV
+  file: cli.File,    // the store's promotion file
+  store: Store,      // the store's number
+  date: Text,        // such as 31/03/2027
+  items: Text,       // such as "2x7891000000011 1x7891000000028"
+}
+
 Options is cli.Cli { command as "COMMAND" }
 
 Write is cli.Cli {
   prices as "PRICES", offers as "OFFERS", out as "OUT", baskets as "--baskets FILE"
+}
+
+RingUp is cli.Cli {
+  prices as "PRICES", file as "FILE", date as "--date DATE", items as "--items ITEMS"
 }
 
 type Failure = bad_input(Text) | write_failed(Text)
@@ -89,6 +105,33 @@ fn save(out: Path, stores: [Finished]) {
   })
 }
 
+fn ring_up(options: RingUp) -> Reais {
+  prices = read_table(options.prices, text => input.prices(text))
+  basket = basket_in(options, prices)
+  file = io.read(options.file.path()) catch e { fail Failure.bad_input("{e.unquoted()}") }
+  totals = Checkout.ring_up(file, options.store, [basket]) catch e {
+    fail Failure.bad_input("{options.file}: line {e.line}: {e.reason}")
+  }
+
+  totals[0]
+}
+
+fn basket_in(options: RingUp, prices: Prices) -> Basket {
+  day = notation.date(options.date) else fail Failure.bad_input("--date: expected {input.a_date}")
+  shelves = prices.shelves.get(options.store)
+    else fail Failure.bad_input("store {options.store} has no prices")
+  var lines = List<Line>()
+  for word in options.items.words() {
+    (count, product) = notation.item(word)
+      else fail Failure.bad_input("--items: expected {input.an_item}, but got \"{word}\"")
+    shelf = shelves.get(product)
+      else fail Failure.bad_input("store {options.store} has no price for {product}")
+    lines.push(Line { product, count, shelf })
+  }
+
+  Basket { day, lines }
+}
+
 fn read_table<T: Owned>(file: cli.File, parse: fn(Str) -> T fails Mistake) -> T {
   text = io.read_text(file.path()) catch e { fail Failure.bad_input("{e.unquoted()}") }
   parse(text) catch e { fail Failure.bad_input("{file}: line {e.line}: {e.message}") }
@@ -97,6 +140,10 @@ fn read_table<T: Owned>(file: cli.File, parse: fn(Str) -> T fails Mistake) -> T 
 fn run(command: Command) -> u8 {
   match command {
     :write(options) => if write(options) { 0 } else { 1 }
+    :price(options) => {
+      Console.print("R$ {notation.amount_text(ring_up(options))}")
+      0
+    }
   }
 }
 

@@ -113,3 +113,26 @@ test "two runs at once never mix their files" with scenarios {
     "in progress",
   ]))
 }
+
+fn price(store: Int, date: Str, items: Str) -> CommandResult {
+  run_command("price prices out/store-0001.prm --store {store} --date {date} --items {items}")
+}
+
+fn refused(message: Str) -> CommandResult {
+  CommandResult { exit_code: 2, stderr: "promo: {message}\n" }
+}
+
+test "a basket is rung up against a released file" with scenarios {
+  with_tool(() => {
+    _ = run_command("write prices juice out")
+    expect price(1, "7/3/2027", "3x12") == CommandResult { stdout: "R$ 16,00\n" }
+    expect price(1, "8/3/2027", "3x12") == CommandResult { stdout: "R$ 24,00\n" }
+
+    expect price(2, "7/3/2027", "3x12")
+      == refused("out/store-0001.prm: line 1: the file is for another store")
+    expect price(3, "7/3/2027", "3x12") == refused("store 3 has no prices")
+    expect price(1, "7/13/2027", "3x12") == refused("--date: expected a date such as 31/03/2027")
+    expect price(1, "7/3/2027", "3x13") == refused("store 1 has no price for 13")
+    expect price(1, "7/3/2027", "3x").exit_code == 2
+  })
+}

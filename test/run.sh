@@ -41,6 +41,9 @@ expect_text out/store-0001.prm 'G 000001 20270301 20270307 M 03 00000002'
 expect_text out/conflicts.csv '"2 Laranja + 1 Uva";"14,00";"19,20"'
 test ! -e out/store-0002.prm
 
+expect_exit 0 "$PROGRAM" price prices.csv out/store-0001.prm --store 1 --date 1/3/2027 --items '2x11 12'
+expect_text printed 'R$ 14,00'
+
 expect_exit 3 "$PROGRAM" write prices.csv offers.csv out
 expect_text printed 'already exists'
 
