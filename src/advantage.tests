@@ -1,3 +1,4 @@
+import ./deals { Deal }
 import ./model { all_baskets, model_price, random_plan }
 import ./plan { Offer }
 import ./samples {
@@ -27,7 +28,7 @@ test "an offer isn't beaten if one set is a centavo cheaper with it" {
 
 test "an advantage may only show when flavors are mixed" {
   rivals = [offer(2, pay_for(3, 2), [orange]), offer(3, pay_for(3, 2), [grape])]
-  expect three_for_two_against(rivals) == [(2, orange), (1, grape)]
+  expect three_for_two_against(rivals) == [(1, orange), (2, grape)]
 }
 
 test "an advantage may need three flavors" {
@@ -58,6 +59,27 @@ test "twelve of forty beers are settled without trying every set" {
   expect advantage(juice_plan(offers, prices)) is none
 }
 
+// 12 for 10 on all beer, against an offer for each brand of four.
+fn against_brands(brands: Int, deal: Deal) -> Plan {
+  beers = List.filled_by(4 * brands, at => Product.of(orange + at) else panic("fits"))
+  prices =
+    List.filled_by(4 * brands, at => Price.of(Reais.units(300 + at * 37 % 200)) else panic("fits"))
+  var offers: List<Offer> = [offer(1, pay_for(12, 10), beers)]
+  for brand in 0..brands {
+    offers.push(offer(2 + brand, deal, beers[4 * brand..4 * brand + 4]))
+  }
+
+  juice_plan(offers, prices)
+}
+
+test "an offer for each brand is searched one brand at a time" {
+  expect advantage(against_brands(10, pay_for(3, 2))) is not none
+
+  // Twelve beers of nine brands always have two pairs, but those of ten may have just one.
+  expect advantage(against_brands(9, pay_for(2, 1))) is none
+  expect advantage(against_brands(10, pay_for(2, 1))) is not none
+}
+
 test "the search agrees with trying every basket" (seed: u64) {
   for turn in 0..10 {
     plan = random_plan(seed +% u64(turn))
@@ -67,7 +89,8 @@ test "the search agrees with trying every basket" (seed: u64) {
       better = all_baskets(plan, march(1), most_units: mix.size)
         .filter(basket => model_price(plan.offers, basket) < model_price(rivals, basket))
       match find(plan, at, mix, other => other != at) {
-        some(lines) => expect better.any(basket => basket.lines == lines)
+        some(lines) =>
+          expect better.any(basket => basket.lines == lines.sorted_by(line => line.product))
         none => expect better.is_empty()
       }
     }

@@ -21,13 +21,10 @@ pub fn day(plan: Plan, date: time.Date) -> Day { day_without(plan, date, Set()) 
 
 // The offers that are `gone` have been dropped already, and the rest match them on every basket.
 fn day_without(plan: Plan, date: time.Date, gone: Set<OfferIndex>) -> Day {
-  // Offers are dropped one at a time, so that two equal ones can't each excuse the other. Going
-  // backward keeps the earlier one.
+  // Offers are dropped one at a time, so that two equal ones can't each excuse the other.
   var beaten = copy gone
-  for at, offer in reverse plan.offers {
-    if offer.runs_on(date) and not gone.has(at) and is_beaten(plan, date, at, beaten) {
-      beaten.add(at)
-    }
+  for at in mixes_in_turn(plan, date) {
+    if not gone.has(at) and is_beaten(plan, date, at, beaten) { beaten.add(at) }
   }
 
   settled = arrange(plan, date, beaten)
@@ -41,6 +38,17 @@ fn day_without(plan: Plan, date: time.Date, gone: Set<OfferIndex>) -> Day {
   }
 
   settled
+}
+
+// Small sets go first, since they're quick to judge and leave the large ones fewer rivals. Later
+// offers go before earlier ones, so that the earlier of two equals is kept.
+fn mixes_in_turn(plan: Plan, date: time.Date) -> List<OfferIndex> {
+  var mixes = List<(Int, OfferIndex)>()
+  for at, offer in plan.offers {
+    if offer.deal is :mix(mix) and offer.runs_on(date) { mixes.push((mix.size, at)) }
+  }
+
+  mixes.sorted_by(((size, at)) => (size, -at)).map(((_, at)) => at)
 }
 
 // Whether this is a mix-and-match offer that the day's others match on every basket, with no help
