@@ -9,6 +9,12 @@ import ./checkout { Line }
 import ./deals { Mix, Price, Product, Reais }
 import ./plan { OfferIndex, Plan }
 
+// Where a large set's rivals also overlap each other, the search is exponential. It then gives up
+// after this many picks of three or more products, which takes some seconds, and never guesses.
+const most_tangled_picks = 100_000
+
+pub data TooTangled { offer: OfferIndex }
+
 // Returns a set that's cheaper with the offer than with any use of its rivals, or none if there's
 // no such set. It prefers sets of few different products.
 pub fn find(plan: Plan, at: OfferIndex, mix: Mix, is_rival: fn(OfferIndex) -> Bool) -> List<Line>? {
@@ -77,6 +83,7 @@ fn mixed_set(
   families = candidates.families(products)
   fewest_units = if families.size == 1 { mix.size } else { 1 }
 
+  var tangled_picks = 0
   for variety in 1..=mix.size {
     var has_more = false
     for cutoff in candidates.cutoffs(mix, products) {
@@ -88,6 +95,9 @@ fn mixed_set(
         var picks: Picks = Map()
         for units in fewest_units..=mix.size {
           each_pick(plan, shortlist, variety, units, [], lines => {
+            if lines.size >= 3 { tangled_picks += 1 }
+            if tangled_picks > most_tangled_picks { fail TooTangled { offer: at } }
+
             score = lowest_total(plan, lines, is_rival) - weight(lines, cutoff)
             keep_better(edit picks, units, Pick { lines: copy lines, score })
           })

@@ -81,7 +81,7 @@ fn finish(store: Store, prices: Prices, listings: [Listing], given: [TestBasket]
   Finished {
     store,
     release: if result.verdict is :released(approved, _, _) { approved } else { none },
-    summary: reports.summary(result.verdict),
+    summary: reports.summary(plan, result.verdict),
     rows: Report.all.map(report => report.rows(plan, prices.names, result)),
   }
 }

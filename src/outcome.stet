@@ -1,5 +1,6 @@
 // Takes one store from its plan to a released file, or to the reason that there isn't one.
 
+import ./advantage { TooTangled }
 import ./conflicts { Conflict }
 import ./plan { Plan }
 import ./release { Refusal, Release }
@@ -10,13 +11,14 @@ import ./test_baskets { TestBasket }
 pub type Verdict =
   | released(Release, groups: Size, baskets: Size)
   | in_conflict(List<Dated<Conflict>>)
+  | undecided(TooTangled)
   | refused(Refusal)
 
 pub data Outcome { verdict: Verdict, dropped: List<Dated<Dropped>> }
 
 // `given` has head office's own test baskets for the store.
 pub fn of(plan: Plan, given: [TestBasket]) -> Outcome {
-  planned = schedule.of(plan)
+  planned = schedule.of(plan) catch e { return Outcome { verdict: :undecided(e), dropped: [] } }
   dropped = planned.dropped
   if not planned.conflicts.is_empty() {
     return Outcome { verdict: :in_conflict(planned.conflicts), dropped }

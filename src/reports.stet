@@ -36,7 +36,7 @@ pub fn Report.rows(self, plan: Plan, names: Names, outcome: Outcome) -> Text {
   csv_text(rows)
 }
 
-pub fn summary(verdict: Verdict) -> Text {
+pub fn summary(plan: Plan, verdict: Verdict) -> Text {
   match verdict {
     :released(_, groups, baskets) => {
       tested = baskets.with_noun("test basket", "test baskets")
@@ -47,6 +47,9 @@ pub fn summary(verdict: Verdict) -> Text {
     }
     :refused(:mispriced(found)) => {
       "HELD for {found.size.with_noun("mispriced basket", "mispriced baskets")}, see mismatches.csv"
+    }
+    :undecided(tangled) => {
+      "HELD: too many overlapping mix-and-match offers to judge offer {label(plan, tangled.offer)}"
     }
     :refused(:product_in_two_groups) => "HELD by a bug: a product is in two groups"
     :refused(:not_as_offered) => "HELD by a bug: a group doesn't match its offer"
