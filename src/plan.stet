@@ -26,6 +26,10 @@ pub type Plan {
 }
 
 pub fn Plan.new(store: Store, take shelf: Map<Product, Price>, take offers: List<Offer>) -> Plan {
+  // Each offer keeps its terms, and every one of its products that the store sells.
+  claim result.store == store and result.offers.size == (old offers).size
+  claim every at, planned in old offers { is_local(result.offers[at], planned, old shelf) }
+
   var offers_by_product = Map<Product, List<OfferIndex>>()
   for at, edit offer in offers {
     offer.products.retain(product => shelf.has(product))
@@ -33,6 +37,14 @@ pub fn Plan.new(store: Store, take shelf: Map<Product, Price>, take offers: List
   }
 
   Plan { store, shelf, offers, offers_by_product }
+}
+
+spec fn is_local(offer: Offer, planned: Offer, shelf: Map<Product, Price>) -> Bool {
+  (offer.id, offer.deal, offer.first, offer.last)
+      == (planned.id, planned.deal, planned.first, planned.last)
+    and every product: Product {
+      offer.products.has(product) == (planned.products.has(product) and shelf.has(product))
+    }
 }
 
 // The offers that name a product, on any day, in the order of the plan.
