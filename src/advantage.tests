@@ -1,3 +1,4 @@
+import random
 import ./deals { Deal }
 import ./model { all_baskets, model_price, random_plan }
 import ./plan { Offer }
@@ -95,4 +96,54 @@ test "the search agrees with trying every basket" (seed: u64) {
       }
     }
   }
+}
+
+fn centavos(edit rng: random.Rng, low: Int, high: Int) -> Price {
+  Price.of(Reais.units(low + rng.below(high - low))) else panic("fits")
+}
+
+fn close_mix(edit rng: random.Rng, size: Int) -> Deal {
+  if rng.below(3) == 0 {
+    return bundle(size, centavos(edit rng, 150 * size, 450 * size))
+  }
+
+  pay_for(size, max(1, size - 1 - rng.below(2)))
+}
+
+// The first offer is on five products of similar price, and has many rivals that come close to it.
+fn close_contest(edit rng: random.Rng) -> Plan {
+  flavors: List<Product> = [11, 12, 13, 14, 15]
+  size = 2 + rng.below(4)
+  var offers: List<Offer> = [offer(1, close_mix(edit rng, size), flavors)]
+  for id in 2..4 + rng.below(5) {
+    rival_size = 2 + rng.below(3)
+    deal = match rng.below(4) {
+      0 => percent_off(10 + rng.below(50))
+      1 => special(centavos(edit rng, 200, 500))
+      else => close_mix(edit rng, rival_size)
+    }
+
+    offers.push(offer(id, deal, flavors.filter(_ => rng.below(2) == 0)))
+  }
+
+  juice_plan(offers, flavors.map(_ => centavos(edit rng, 300, 700)))
+}
+
+// Few of the model's plans get as far as the shortlists, and these often do.
+test "the shortlists never hide a set that has an advantage" {
+  set_time_limit(120s)
+  var rng = random.new(1), mixed_only = 0
+  for _ in 0..20_000 {
+    plan = close_contest(edit rng)
+    :mix(mix) = plan.offers[0].deal else panic("the first offer is a mix-and-match")
+    if plain_set(plan, 0, mix, other => other != 0) is not none { continue }
+
+    has_advantage = all_baskets(plan, march(1), most_units: mix.size)
+      .filter(basket => basket.lines.sum(line => Int(line.count)) == mix.size)
+      .any(basket => is_cheaper(plan, mix, basket.lines, other => other != 0))
+    expect (advantage(plan) is not none) == has_advantage
+    if has_advantage { mixed_only += 1 }
+  }
+
+  expect mixed_only > 500
 }
