@@ -20,7 +20,26 @@ SPEC.md is a short brief. Each of these is decided for now, and the owner may wa
    together.
 3. A file is released only if every test basket rings up at its advertised price, to the centavo.
 4. An offer is dropped only if no customer could ever pay more for that.
-5. A store is held for a conflict only if its offers really can't be expressed, and each conflict
-   comes with baskets that show it.
+5. A conflict is reported only if no choice of whole offers would charge the advertised prices, and
+   it comes with baskets that show it.
 6. An offer applies only in its own stores and on its own days.
 7. The output folder is complete or absent, and never mixes the files of two runs.
+
+## Other rules
+- A group is always one of head office's offers. Offers are never merged, even if their deals match.
+- A discount on single units is split by product, and each product gets its best one.
+- An offer is also dropped if several others beat it together, or if it saves nothing.
+- Of two equal offers the earlier row is kept, unless keeping the later one avoids a conflict.
+- A large set whose rivals also overlap each other can take too long to judge, as with 12 for 10 and
+  5 for R$ 16,00 on all beer, and 3 for 2 on each of ten brands. After 100,000 tries the store is
+  held, and the summary names the offer. That store then has no rows in the reports.
+- A product that a store doesn't sell is left out of that store's groups. One that no store sells is
+  a mistake in the input, as is an unknown store, or a repeated offer number or price.
+- One mistake in the input stops the whole run, and nothing is written.
+- Shelf prices are taken to hold for all of the plan's dates, so write the files again if they change.
+- Every store in the price list is handled. One with no offers gets a file with no groups.
+- Today's date plays no part, so offers that have ended are written and checked like any others.
+- Head office's baskets aren't rung up for a store that has a conflict, since it has no file.
+- Only whole units are sold, and nothing by weight.
+- Reports use semicolons, decimal commas and dates such as 2027-03-31. They call a product by its
+  first name in the price list.
