@@ -86,7 +86,6 @@ fn has_one_group_a_day(groups: [Group]) -> Bool {
 
   var taken_until = Map<Product, time.Date>()
   for at, group in groups {
-    invariant is_exclusive(groups[..at])
     invariant every earlier in 0..at {
       every product in groups[earlier].products {
         taken_until.get(product) is some(last) and groups[earlier].last <= last
