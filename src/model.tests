@@ -43,6 +43,49 @@ fn random_deal(edit rng: random.Rng) -> Deal {
   }
 }
 
+pub const largest_crowded_set = 3
+
+// Six to twelve offers on neighbors among four to eight products, so that a day often has several
+// conflicts. Some products are too cheap for a bundle to help, and an offer often repeats the one
+// before it on nearly the same products, so that there's often a choice of which to drop.
+pub fn crowded_plan(seed: u64, days: Int = 1) -> Plan {
+  var rng = random.new(seed), prices = List<Price>(), offers = List<Offer>()
+  for _ in 0..4 + rng.below(5) {
+    prices.push(if rng.below(2) == 0 { 2.00 } else { 8.00 })
+  }
+
+  deals = [
+    percent_off(10),
+    special(5.50),
+    special(7.00),
+    pay_for(2, 1),
+    pay_for(3, 2),
+    bundle(2, 8.00),
+    bundle(2, 11.00),
+    bundle(2, 11.00),
+    bundle(2, 11.00),
+    bundle(3, 16.00),
+    bundle(3, 18.00),
+  ]
+  var deal = deals[0], middle = 0
+  for id in 1..=6 + rng.below(7) {
+    if rng.below(5) < 3 {
+      (deal, middle) = (deals[rng.below(deals.size)], rng.below(prices.size))
+    }
+
+    var products: List<Product> = [orange + middle]
+    for at in [middle - 1, middle + 1] {
+      if 0 <= at < prices.size and rng.below(2) == 0 { products.push(orange + at) }
+    }
+
+    (a, b) = (1 + rng.below(days), 1 + rng.below(days))
+    offers.push(offer(id, deal, products, min(a, b), max(a, b)))
+  }
+
+  rng.shuffle(edit offers)
+  juice_plan(offers, prices)
+}
+
 // Every basket of the plan's products that has up to this many units.
 pub fn all_baskets(plan: Plan, day: time.Date, most_units: Int) -> List<Basket> {
   var baskets: List<Basket> = [Basket { day, lines: [] }]

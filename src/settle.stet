@@ -1,9 +1,9 @@
 // Settles one store's offers for one day: which get a group, which are dropped and which conflict.
 
 import time
-import ./advantage
 import ./deals { Product, Reais }
 import ./plan { OfferIndex, Plan }
+import ./selection { Kept }
 
 // An offer that some basket needs, and the products that its group has to hold.
 pub data Needed { offer: OfferIndex, products: List<Product> }
@@ -17,56 +17,20 @@ pub data Clash { first: OfferIndex, second: OfferIndex, shared: List<Product> }
 // The needed offers can be written as groups only if there are no clashes.
 pub data Day { needed: List<Needed>, dropped: List<Dropped>, clashes: List<Clash> }
 
-pub fn day(plan: Plan, date: time.Date) -> Day { day_without(plan, date, Set()) }
+pub fn day(plan: Plan, date: time.Date) -> Day {
+  mixes = selection.of(plan, date)
+  settled = arrange(plan, date, mixes)
+  if settled.clashes.is_empty() { return settled }
 
-// The offers that are `gone` have been dropped already, and the rest match them on every basket.
-fn day_without(plan: Plan, date: time.Date, gone: Set<OfferIndex>) -> Day {
-  // Offers are dropped one at a time, so that two equal ones can't each excuse the other.
-  var beaten = copy gone
-  for at in mixes_in_turn(plan, date) {
-    if not gone.has(at) and is_beaten(plan, date, at, beaten) { beaten.add(at) }
-  }
-
-  settled = arrange(plan, date, beaten)
-  clash = settled.clashes.first() else return settled
-
-  // An offer in the clash may only be needed because its equal was dropped in its place.
-  for at in [clash.first, clash.second] {
-    if not is_beaten(plan, date, at, gone) { continue }
-    other_way = day_without(plan, date, Set.of(gone.keys() + [at]))
-    if other_way.clashes.is_empty() { return other_way }
-  }
-
-  settled
+  eased = selection.eased(plan, date, mixes, settled.clashes.flat_map(clash => clash.shared))
+  if eased == mixes { settled } else { arrange(plan, date, eased) }
 }
 
-// Small sets go first, since they're quick to judge and leave the large ones fewer rivals. Later
-// offers go before earlier ones, so that the earlier of two equals is kept.
-fn mixes_in_turn(plan: Plan, date: time.Date) -> List<OfferIndex> {
-  var mixes = List<(Int, OfferIndex)>()
-  for at, offer in plan.offers {
-    if offer.deal is :mix(mix) and offer.runs_on(date) { mixes.push((mix.size, at)) }
-  }
-
-  mixes.sorted_by(((size, at)) => (size, -at)).map(((_, at)) => at)
-}
-
-// Whether this is a mix-and-match offer that the day's others match on every basket, with no help
-// from those that are gone.
-fn is_beaten(plan: Plan, date: time.Date, at: OfferIndex, gone: Set<OfferIndex>) -> Bool {
-  :mix(mix) = plan.offers[at].deal else return false
-  found = advantage.find(plan, at, mix, other => {
-    other != at and plan.offers[other].runs_on(date) and not gone.has(other)
-  })
-
-  found is none
-}
-
-fn arrange(plan: Plan, date: time.Date, beaten: Set<OfferIndex>) -> Day {
+fn arrange(plan: Plan, date: time.Date, mixes: Kept) -> Day {
   var needed = List<Needed>(), unneeded = List<OfferIndex>()
   for at, offer in plan.offers {
     if not offer.runs_on(date) { continue }
-    products = if beaten.has(at) { [] } else { products_for(plan, date, at) }
+    products = if plan.is_mix(at) and not mixes.has(at) { [] } else { products_for(plan, date, at) }
     if products.is_empty() {
       unneeded.push(at)
     } else {

@@ -1,7 +1,11 @@
-import ./model { all_baskets, largest_set, model_price, random_plan }
+import ./deals { Price }
+import ./model {
+  all_baskets, crowded_plan, largest_crowded_set, largest_set, model_price, random_plan,
+}
 import ./plan { Offer }
 import ./samples {
-  bundle, grape, juice_plan, lime, mango, march, offer, orange, pay_for, percent_off, special,
+  basket, bundle, grape, juice_plan, lime, mango, march, offer, orange, pay_for, percent_off,
+  special,
 }
 
 fn settled(offers: [Offer]) -> Day { day(juice_plan(copy offers), march(1)) }
@@ -98,4 +102,172 @@ test "there's a clash only if no choice of whole offers would work" (seed: u64) 
   }
 
   expect day(plan, march(1)).clashes.is_empty() == choices.any(choice => is_workable(plan, choice))
+}
+
+test "a clash that can be avoided isn't reported beside one that can't" {
+  equals: List<Offer> = [
+    offer(1, bundle(2, 11.00), [grape, lime]),
+    offer(2, bundle(2, 11.00), [grape]),
+  ]
+  limes: List<Offer> = [offer(3, percent_off(10), [lime])]
+  real: List<Offer> = [offer(4, pay_for(3, 2), [orange, mango]), offer(5, percent_off(10), [mango])]
+  offers = each(equals + limes + real, real + equals + limes, limes + real + equals.reversed())
+  expect settled(offers).clashes.map(clash => clash.shared) == [[mango]]
+}
+
+test "a clash is reported just where it's real, if its offer has a narrower equal" {
+  expect settled([
+    offer(1, bundle(2, 11.00), [grape, lime]),
+    offer(2, bundle(2, 11.00), [grape]),
+    offer(3, percent_off(10), [lime]),
+    offer(4, percent_off(10), [grape]),
+  ]).clashes == [Clash { first: 1, second: 3, shared: [grape] }]
+}
+
+// Either bundle could go, but not both.
+test "one clash is reported if avoiding it would only cause another" {
+  plan = juice_plan(
+    [
+      offer(1, bundle(2, 11.00), [grape, lime]),
+      offer(2, bundle(2, 11.00), [grape, mango]),
+      offer(3, percent_off(10), [lime, mango]),
+    ],
+    [6.00, 8.00, 2.00, 2.00],
+  )
+  expect day(plan, march(1)).clashes == [Clash { first: 0, second: 2, shared: [lime] }]
+}
+
+test "if one offer of a clash has no better equal, the other's is tried" {
+  plan = juice_plan(
+    [
+      offer(1, bundle(2, 11.00), [grape, lime]),
+      offer(2, bundle(2, 11.00), [orange, lime]),
+      offer(3, bundle(2, 11.00), [grape, mango]),
+      offer(4, bundle(2, 11.00), [orange]),
+      offer(5, percent_off(10), [mango]),
+    ],
+    [8.00, 8.00, 2.00, 2.00],
+  )
+  expect day(plan, march(1)).needed.map(needed => needed.offer) == [0, 3, 4]
+}
+
+test "forty avoidable clashes don't have to be tried in every combination" {
+  var offers = List<Offer>(), prices = List<Price>()
+  for aisle in 0..40 {
+    (dear, cheap, id) = (orange + 2 * aisle, orange + 2 * aisle + 1, 4 * aisle)
+    prices.extend([8.00, 2.00])
+    offers.push(offer(id + 1, bundle(2, 11.00), [dear, cheap]))
+    offers.push(offer(id + 2, bundle(2, 11.00), [dear]))
+    offers.push(offer(id + 3, percent_off(10), [cheap]))
+    offers.push(offer(id + 4, percent_off(10), [dear], first: if aisle == 39 { 1 } else { 2 }))
+  }
+
+  expect day(juice_plan(offers, prices), march(1)).clashes
+    == [Clash { first: 157, second: 159, shared: [orange + 78] }]
+}
+
+test "one offer comes back in place of several that equal it together" {
+  pairs: List<Offer> = [
+    offer(1, pay_for(2, 1), [orange, grape]),
+    offer(2, pay_for(2, 1), [grape, mango]),
+    offer(3, pay_for(2, 1), [mango, orange]),
+  ]
+  result = settled(pairs + [offer(4, pay_for(2, 1), [orange, grape, mango])])
+  expect result.needed == [Needed { offer: 3, products: [orange, grape, mango] }]
+}
+
+test "an offer that doesn't run that day can't come back to avoid a clash" {
+  result = settled([
+    offer(1, bundle(2, 11.00), [grape, lime]),
+    offer(2, bundle(2, 11.00), [grape], first: 2),
+    offer(3, percent_off(10), [lime]),
+  ])
+  expect result.clashes == [Clash { first: 0, second: 2, shared: [lime] }]
+}
+
+// How many groups too many each product is in, if these mix-and-match offers are kept whole. One
+// unit never makes a set, so a product that's cheaper alone always needs a group for its discount.
+fn excess_groups(plan: Plan, mixes: [Offer]) -> List<Int> {
+  plan.shelf.map((product, shelf) => {
+    is_discounted = model_price(plan.offers, basket(plan, [(1, product)])) < shelf
+    max(mixes.count(mix => mix.products.has(product)) + Int(is_discounted) - 1, 0)
+  })
+}
+
+// Sets a day of a crowded plan against every choice of whole offers, and returns it.
+fn checked_day(plan: Plan) -> Day {
+  found = day(plan, march(1))
+  baskets = all_baskets(plan, march(1), most_units: largest_crowded_set)
+  prices = baskets.map(each => model_price(plan.offers, each))
+
+  // Nobody pays more for what was dropped.
+  groups = found.needed.map(needed => {
+    Offer { ..plan.offers[needed.offer], products: Set.of(needed.products) }
+  })
+
+  expect baskets.map(each => model_price(groups, each)) == prices
+
+  // Each two groups that share products are reported once, with just those products.
+  var overlaps = List<(Int, Int, List<Product>)>()
+  for at, one in groups {
+    for other in groups[at + 1..] {
+      shared = one.products.intersection(other.products).keys().sorted()
+      if not shared.is_empty() {
+        overlaps.push((min(one.id, other.id), max(one.id, other.id), shared))
+      }
+    }
+  }
+
+  reported = found.clashes.map(clash => {
+    (one, other) = (plan.offers[clash.first].id, plan.offers[clash.second].id)
+    (min(one, other), max(one, other), clash.shared.sorted())
+  })
+
+  expect reported.sorted() == overlaps.sorted()
+
+  // Any choice that eases one of those, and makes no other worse, overcharges some basket.
+  excess = excess_groups(plan, groups.filter(group => group.deal is :mix(_)))
+  discounts = plan.offers.filter(other => other.deal is :discount(_))
+  var choices: List<List<Offer>> = [[]]
+  for mix in plan.offers.filter(other => other.deal is :mix(_)) {
+    choices += choices.map(choice => choice + [mix]).filter(choice => {
+      after = excess_groups(plan, choice)
+      every at in 0..excess.size { after[at] <= excess[at] }
+    })
+  }
+
+  for choice in choices {
+    if excess_groups(plan, choice) == excess { continue }
+    expect any at, each in baskets { model_price(discounts + choice, each) > prices[at] }
+  }
+
+  found
+}
+
+test "on a crowded day, every clash is reported, and each one is real" (seed: u64) {
+  _ = checked_day(crowded_plan(seed, days: each(1, 2)))
+}
+
+// Two clashes that have no offer in common.
+fn has_separate_clashes(found: Day) -> Bool {
+  any one in found.clashes {
+    any other in found.clashes {
+      Set.of([one.first, one.second, other.first, other.second]).size == 4
+    }
+  }
+}
+
+// The counts keep the plans from drifting into ones that would pass whatever the search did.
+test "the same holds on many days that have separate clashes, or one that can be avoided" {
+  set_time_limit(120s)
+  var separate = 0, partly_avoided = 0
+  for seed in 0..3000 {
+    plan = crowded_plan(u64(seed), days: 1 + seed % 2)
+    found = checked_day(plan)
+    first_try = arrange(plan, march(1), selection.of(plan, march(1)))
+    if has_separate_clashes(found) { separate += 1 }
+    if not found.clashes.is_empty() and found != first_try { partly_avoided += 1 }
+  }
+
+  expect separate > 400 and partly_avoided > 30
 }
