@@ -4,7 +4,7 @@ import time
 import ./checkout { Basket, Line }
 import ./deals { OfferId, Price, Product, Store }
 import ./notation
-import ./plan { Offer, Plan }
+import ./plan { Offer, Plan, is_local }
 import ./sheet { Row }
 import ./test_baskets { TestBasket }
 
@@ -96,10 +96,14 @@ pub fn baskets(text: Str, known: Prices) -> Map<Store, List<TestBasket>> {
 }
 
 pub fn plan_for(store: Store, known: Prices, listings: [Listing]) -> Plan {
-  // A store's plan has all of its own offers, and nobody else's.
-  claim result.store == store
-  claim result.offers.map(offer => offer.id)
-    == listings.filter(listing => listing.stores.has(store)).map(listing => listing.offer.id)
+  // A store's plan has its own shelf prices.
+  claim result.store == store and known.shelves.get(store) == result.shelf
+
+  // It has all of its own offers, and nobody else's. Each keeps its terms, and just those of its
+  // products that the store sells.
+  spec listed = listings.filter(listing => listing.stores.has(store))
+  claim result.offers.size == listed.size
+  claim every at, listing in listed { is_local(result.offers[at], listing.offer, result.shelf) }
 
   shelf = known.shelves.get(store) else panic("the store came from the price list")
   own = listings.filter(listing => listing.stores.has(store))
