@@ -17,6 +17,9 @@ import ./reports { Report }
 import ./sheet { Mistake }
 import ./test_baskets { TestBasket }
 
+// Nothing is written but by `save`, which only takes files that have been approved.
+claim never uses files except [files.read, save]
+
 // Writes promotion files for supermarket checkouts.
 data Options { command: Command }
 
@@ -63,9 +66,8 @@ fn write(options: Write) -> Bool {
     none => Map<Store, List<TestBasket>>()
   }
 
-  stores = cores.map(prices.shelves.keys().sorted(), store => {
-    finish(store, prices, listings, given.get(store) else [])
-  })
+  stores =
+    cores.map(prices.shelves.keys().sorted(), store => { finish(store, prices, listings, given) })
 
   save(options.out.path(), stores) catch e {
     fail Failure.write_failed("can't create {options.out}: {e}")
@@ -75,14 +77,29 @@ fn write(options: Write) -> Bool {
   stores.all(done => done.release is not none)
 }
 
-fn finish(store: Store, prices: Prices, listings: [Listing], given: [TestBasket]) -> Finished {
+fn finish(
+  store: Store,
+  prices: Prices,
+  listings: [Listing],
+  given: Map<Store, List<TestBasket>>,
+) -> Finished {
+  // A store's file was approved for that store's plan, with all of head office's baskets for it.
+  claim if result.release is some(file) {
+    any release.approve(judged, _, baskets) returned approved {
+      approved == file
+        and approved.store == store
+        and identical(judged, input.plan_for(store, prices, listings))
+        and baskets == (given.get(store) else [])
+    }
+  }
+
   plan = input.plan_for(store, prices, listings)
-  result = outcome.of(plan, given)
+  ended = outcome.of(plan, given.get(store) else [])
   Finished {
     store,
-    release: if result.verdict is :released(approved, _, _) { approved } else { none },
-    summary: reports.summary(plan, result.verdict),
-    rows: Report.all.map(report => report.rows(plan, prices.names, result)),
+    release: if ended.verdict is :released(approved, _) { approved } else { none },
+    summary: reports.summary(plan, ended.verdict),
+    rows: Report.all.map(report => report.rows(plan, prices.names, ended)),
   }
 }
 

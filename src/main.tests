@@ -81,6 +81,19 @@ test "a test basket that's a centavo out holds its store" with scenarios {
   })
 }
 
+test "each of a store's baskets is rung up, wherever its row is" with scenarios {
+  var rows: List<Text> = ["1;1/3/2027;3x11;12,00", "2;1/3/2027;3x12;16,00", "1;8/3/2027;3x11;18,00"]
+  rows.insert(each(0..=3), "1;1/3/2027;11 12;13,00")
+  with_tool(() => {
+    write_file("leaflet", "store;date;items;advertised\n" + rows.join("\n"))
+    expect run_command("write prices juice out --baskets leaflet") == CommandResult {
+      exit_code: 1,
+      stdout: "store 1: HELD for 1 mispriced basket, see mismatches.csv\n"
+        + "store 2: released, with 1 group and 33 test baskets\n",
+    }
+  })
+}
+
 test "bad input writes nothing" with scenarios {
   with_tool(() => {
     expect run_command("write prices x out")

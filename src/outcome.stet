@@ -9,7 +9,7 @@ import ./settle { Dropped }
 import ./test_baskets { TestBasket }
 
 pub type Verdict =
-  | released(Release, groups: Size, baskets: Size)
+  | released(Release, groups: Size)
   | in_conflict(List<Dated<Conflict>>)
   | undecided(TooTangled)
   | refused(Refusal)
@@ -18,16 +18,22 @@ pub data Outcome { verdict: Verdict, dropped: List<Dated<Dropped>> }
 
 // `given` has head office's own test baskets for the store.
 pub fn of(plan: Plan, given: [TestBasket]) -> Outcome {
+  // A file is only released if it was approved for this plan, with all of these baskets.
+  claim if result.verdict is :released(file, _) {
+    any release.approve(judged, _, baskets) returned approved {
+      approved == file and identical(judged, plan) and baskets == given
+    }
+  }
+
   planned = schedule.of(plan) catch e { return Outcome { verdict: :undecided(e), dropped: [] } }
   dropped = planned.dropped
   if not planned.conflicts.is_empty() {
     return Outcome { verdict: :in_conflict(planned.conflicts), dropped }
   }
 
-  tests = given + test_baskets.generate(plan)
-  approved = release.approve(plan, planned.groups, tests) catch refusal {
+  approved = release.approve(plan, planned.groups, given) catch refusal {
     return Outcome { verdict: :refused(refusal), dropped }
   }
 
-  Outcome { verdict: :released(approved, planned.groups.size, tests.size), dropped }
+  Outcome { verdict: :released(approved, planned.groups.size), dropped }
 }

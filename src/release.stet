@@ -2,13 +2,17 @@
 // module can create a Release.
 
 import time
-import ./checkout { BadFile, Checkout, Group }
+import ./checkout { BadFile, Basket, Checkout, Group }
 import ./deals { OfferId, Product, Reais, Store }
 import ./file_format
 import ./plan { Offer, Plan }
 import ./test_baskets { TestBasket }
 
-pub type Release { pub readonly store: Store, pub readonly file: List<u8> }
+pub type Release {
+  pub readonly store: Store,
+  pub readonly file: List<u8>,
+  pub readonly basket_count: Size,
+}
 
 pub data Mismatch { expected: TestBasket, charged: Reais }
 
@@ -19,8 +23,9 @@ pub type Refusal =
   | unreadable(BadFile)
   | mispriced(List<Mismatch>)
 
-// The groups have to be in order of first day.
-pub fn approve(plan: Plan, groups: [Group], tests: [TestBasket]) -> Release {
+// The groups have to be in order of first day. `given` has head office's own test baskets. The rest
+// are generated here, so that no caller can leave them out.
+pub fn approve(plan: Plan, groups: [Group], given: [TestBasket]) -> Release {
   claim if succeeds { result.store == plan.store }
   claim if succeeds { result.file == file_format.encode(plan.store, groups) }
 
@@ -34,13 +39,13 @@ pub fn approve(plan: Plan, groups: [Group], tests: [TestBasket]) -> Release {
     }
   }
 
-  // The checkout has read these very bytes, and charged the advertised price for every basket.
+  // The checkout has read these very bytes, and charged the advertised price for every one of head
+  // office's baskets and every generated one.
   claim if succeeds {
     any Checkout.ring_up(file, store, baskets) returned totals {
       file == result.file
         and store == plan.store
-        and baskets == tests.map(tested => tested.basket)
-        and every at in 0..tests.size { totals[at] == tests[at].advertised }
+        and are_charged(given + test_baskets.generate(plan), baskets, totals)
     }
   }
 
@@ -48,13 +53,20 @@ pub fn approve(plan: Plan, groups: [Group], tests: [TestBasket]) -> Release {
   if not are_as_offered(groups, plan.offers) { fail Refusal.not_as_offered }
 
   file = file_format.encode(plan.store, groups)
+  tests = given + test_baskets.generate(plan)
   totals = Checkout.ring_up(file, plan.store, tests.map(tested => tested.basket)) catch e {
     fail Refusal.unreadable(e)
   }
 
   mismatches = find_mismatches(tests, totals)
   if not mismatches.is_empty() { fail Refusal.mispriced(mismatches) }
-  Release { store: plan.store, file }
+  Release { store: plan.store, file, basket_count: tests.size }
+}
+
+spec fn are_charged(tests: [TestBasket], baskets: [Basket], totals: [Reais]) -> Bool {
+  baskets.size == tests.size and totals.size == tests.size and every at, expected in tests {
+    baskets[at] == expected.basket and totals[at] == expected.advertised
+  }
 }
 
 fn find_mismatches(tests: [TestBasket], totals: [Reais]) -> List<Mismatch> {

@@ -3,7 +3,6 @@ import ./samples {
   basket, grape, group, juice_plan, lime, mango, offer, orange, pay_for, percent_off,
 }
 import ./schedule
-import ./test_baskets
 
 fn two_offers() -> Plan {
   juice_plan([offer(1, pay_for(3, 2), [orange, grape]), offer(2, percent_off(10), [grape, lime])])
@@ -14,7 +13,11 @@ fn juice(first: Int = 1, last: Int = 7) -> Group {
 }
 
 test "a product can move to another group on the next day, but not on the same day" {
-  _ = approve(two_offers(), [juice(1, 3), group(2, percent_off(10), [grape], 4, 7)], [])
+  in_turn = juice_plan([
+    offer(1, pay_for(3, 2), [orange, grape], 1, 3),
+    offer(2, percent_off(10), [grape], 4, 7),
+  ])
+  _ = approve(in_turn, [juice(1, 3), group(2, percent_off(10), [grape], 4, 7)], [])
   expect approve(
     two_offers(),
     [juice(1, 4), group(2, percent_off(10), [grape], 4, 7)],
@@ -35,7 +38,7 @@ test "a split mix-and-match is refused, as is anything that wasn't offered" {
 }
 
 test "one centavo either way holds the file back" {
-  plan = two_offers()
+  plan = juice_plan([offer(1, pay_for(3, 2), [orange, grape])])
   three = basket(plan, [(2, orange), (1, grape)])
   right = TestBasket { basket: three, advertised: 14.00 }
   expect approve(plan, [juice()], [right]).file == file_format.encode(7, [juice()])
@@ -49,6 +52,12 @@ test "one centavo either way holds the file back" {
   expect false
 }
 
+test "a file that leaves out a day or an offer is refused, even if head office gives no baskets" {
+  plan = juice_plan([offer(1, pay_for(3, 2), [orange, grape])])
+  groups: List<Group> = each([], [juice(2, 7)], [juice(1, 6)])
+  expect approve(plan, groups, []) fails Refusal.mispriced(_)
+}
+
 test "a file that the checkout can't read is refused" {
   expect approve(two_offers(), [group(2, percent_off(10), [])], []) fails Refusal.unreadable(_)
 }
@@ -56,10 +65,9 @@ test "a file that the checkout can't read is refused" {
 test "every schedule that has no conflict is approved" (seed: u64) {
   plan = random_plan(seed, days: 6)
   planned = schedule.of(plan)
-  tests = test_baskets.generate(plan)
   if planned.conflicts.is_empty() {
-    _ = approve(plan, planned.groups, tests)
+    _ = approve(plan, planned.groups, [])
   } else {
-    expect approve(plan, planned.groups, tests) fails Refusal.product_in_two_groups
+    expect approve(plan, planned.groups, []) fails Refusal.product_in_two_groups
   }
 }

@@ -38,8 +38,8 @@ pub fn Report.rows(self, plan: Plan, names: Names, outcome: Outcome) -> Text {
 
 pub fn summary(plan: Plan, verdict: Verdict) -> Text {
   match verdict {
-    :released(_, groups, baskets) => {
-      tested = baskets.with_noun("test basket", "test baskets")
+    :released(approved, groups) => {
+      tested = approved.basket_count.with_noun("test basket", "test baskets")
       "released, with {groups.with_noun("group", "groups")} and {tested}"
     }
     :in_conflict(found) => {
