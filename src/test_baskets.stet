@@ -3,53 +3,195 @@
 
 import time
 import ./advertised
-import ./checkout { Basket, Line }
-import ./deals { Product, Reais }
-import ./plan { Offer, Plan }
+import ./checkout { Basket }
+import ./deals { Product, Reais, SetSize }
+import ./plan { Offer, OfferIndex, Plan }
 
 pub data TestBasket { basket: Basket, advertised: Reais }
 
 // Every product on offer is bought alone, on both sides of each day that its offers change. In a
 // mix-and-match it's also bought with the next product, which links them all in a ring.
 pub fn generate(plan: Plan) -> List<TestBasket> {
-  var baskets = List<Basket>()
-  for product, _ in plan.offers_by_product {
-    for day in days_of_change(plan, product) {
-      baskets.push(Basket { day, lines: [plan.line(product, 1)] })
-    }
+  claim every tested in result { tested.advertised == advertised.price(plan, tested.basket) }
+  claim every offer in plan.offers { tries_units(result.map(tested => tested.basket), offer) }
+  claim every offer in plan.offers { tries_sets(result.map(tested => tested.basket), offer) }
+
+  var baskets = single_units(plan)
+  for at, offer in plan.offers {
+    invariant every each in plan.offers { tries_units(baskets, each) }
+    invariant every earlier in 0..at { tries_sets(baskets, plan.offers[earlier]) }
+
+    baskets.append(ring_of_sets(plan, at))
   }
 
-  for offer in plan.offers {
-    :mix(mix) = offer.deal else continue
-    products = offer.products.keys()
-    edges = edge_days(offer)
-    for at, product in products {
-      partner = products[(at + 1) % products.size]
-      for day in days_of_change(plan, product) {
-        if not (offer.runs_on(day) or edges.has(day)) { continue }
-        for lines in sets(plan, mix.size, product, partner) { baskets.push(Basket { day, lines }) }
+  tests = baskets.map(basket => TestBasket { basket, advertised: advertised.price(plan, basket) })
+  prove identical(tests.map(tested => tested.basket), baskets)
+  tests
+}
+
+// The offer's first or last day, or the one just outside either.
+spec fn is_edge(offer: Offer, day: time.Date) -> Bool {
+  day == offer.first
+    or day == offer.last
+    or offer.first.plus_days(-1) == day
+    or offer.last.plus_days(1) == day
+}
+
+// Each of the offer's products is bought alone, on each of those days.
+spec fn tries_units(baskets: [Basket], offer: Offer) -> Bool {
+  every product in offer.products {
+    every day: time.Date {
+      if is_edge(offer, day) { has_unit(baskets, day, product) }
+    }
+  }
+}
+
+spec fn has_unit(baskets: [Basket], day: time.Date, product: Product) -> Bool {
+  any basket in baskets {
+    basket.day == day and basket.lines is [line] and line.product == product and line.count == 1
+  }
+}
+
+// Each product of a mix-and-match makes up a set with the next one, on each of those days.
+spec fn tries_sets(baskets: [Basket], offer: Offer) -> Bool {
+  :mix(mix) = offer.deal else return true
+  products = offer.products.keys()
+  every at in 0..products.size {
+    every day: time.Date {
+      if is_edge(offer, day) {
+        has_set(baskets, day, mix.size, products[at], products[(at + 1) % products.size])
       }
     }
   }
-
-  baskets.map(basket => TestBasket { basket, advertised: advertised.price(plan, basket) })
 }
 
-// A set of one product, a mixed set, and two sets with a unit left over.
-fn sets(plan: Plan, size: Int, product: Product, partner: Product) -> List<List<Line>> {
-  [
-    [plan.line(product, size)],
-    [plan.line(product, size - 1), plan.line(partner, 1)],
-    [plan.line(product, size + 1), plan.line(partner, size)],
-  ]
+spec fn has_set(
+  baskets: [Basket],
+  day: time.Date,
+  size: Int,
+  product: Product,
+  partner: Product,
+) -> Bool {
+  any basket in baskets {
+    basket.day == day
+      and basket.lines is [one, other]
+      and one.product == product
+      and other.product == partner
+      and one.count + other.count == size
+  }
+}
+
+fn single_units(plan: Plan) -> List<Basket> {
+  claim every offer in plan.offers { tries_units(result, offer) }
+
+  var baskets = List<Basket>()
+  products = plan.offers_by_product.keys()
+  for at, product in products {
+    invariant every done in 0..at {
+      every offer in plan.offers {
+        every day: time.Date {
+          if offer.products.has(products[done]) and is_edge(offer, day) {
+            has_unit(baskets, day, products[done])
+          }
+        }
+      }
+    }
+
+    baskets.append(units_of(plan, product))
+  }
+
+  prove every offer in plan.offers {
+    every product in offer.products { products.has(product) }
+  }
+
+  baskets
+}
+
+fn units_of(plan: Plan, product: Product) -> List<Basket> {
+  claim every offer in plan.offers {
+    every day: time.Date {
+      if offer.products.has(product) and is_edge(offer, day) { has_unit(result, day, product) }
+    }
+  }
+
+  days_of_change(plan, product).keys().map(day => Basket { day, lines: [plan.line(product, 1)] })
+}
+
+fn ring_of_sets(plan: Plan, index: OfferIndex) -> List<Basket> {
+  claim tries_sets(result, plan.offers[index])
+
+  offer = plan.offers[index]
+  :mix(mix) = offer.deal else return []
+  var baskets = List<Basket>()
+  products = offer.products.keys()
+  edges = edge_days(offer)
+  for at, product in products {
+    invariant every done in 0..at {
+      every day: time.Date {
+        if is_edge(offer, day) {
+          has_set(baskets, day, mix.size, products[done], products[(done + 1) % products.size])
+        }
+      }
+    }
+
+    partner = products[(at + 1) % products.size]
+    days = days_of_change(plan, product).keys().filter(day => offer.runs_on(day) or edges.has(day))
+    prove every day: time.Date {
+      if is_edge(offer, day) { days.has(day) }
+    }
+
+    baskets.append(sets(plan, days, mix.size, product, partner))
+  }
+
+  baskets
+}
+
+// On each day, a set of one product, a mixed set, and two sets with a unit left over.
+fn sets(
+  plan: Plan,
+  days: [time.Date],
+  size: SetSize,
+  product: Product,
+  partner: Product,
+) -> List<Basket> {
+  claim every day in days { has_set(result, day, size, product, partner) }
+
+  var baskets = List<Basket>()
+  for day in days {
+    baskets.push(Basket { day, lines: [plan.line(product, size)] })
+    baskets.push(Basket { day, lines: [plan.line(product, size - 1), plan.line(partner, 1)] })
+    baskets.push(Basket { day, lines: [plan.line(product, size + 1), plan.line(partner, size)] })
+  }
+
+  baskets
 }
 
 fn days_of_change(plan: Plan, product: Product) -> Set<time.Date> {
-  Set.of(plan.offers_of(product).flat_map(at => edge_days(plan.offers[at])))
+  claim every offer in plan.offers {
+    every day: time.Date {
+      if offer.products.has(product) and is_edge(offer, day) { result.has(day) }
+    }
+  }
+
+  var days = Set<time.Date>()
+  offers = plan.offers_of(product)
+  for turn, at in offers {
+    invariant every done in 0..turn {
+      every day: time.Date {
+        if is_edge(plan.offers[offers[done]], day) { days.has(day) }
+      }
+    }
+
+    days.extend(edge_days(plan.offers[at]))
+  }
+
+  days
 }
 
 // The first and last days, and those just outside them, if the calendar has any.
 fn edge_days(offer: Offer) -> List<time.Date> {
+  claim every day: time.Date { result.has(day) == is_edge(offer, day) }
+
   [
     offer.first.plus_days(-1),
     some(offer.first),
