@@ -1,8 +1,8 @@
 // Settles one store's offers for one day: which get a group, which are dropped and which conflict.
 
 import time
-import ./deals { Product, Reais }
-import ./plan { OfferIndex, Plan }
+import ./deals { Price, Product, Reais }
+import ./plan { Offer, OfferIndex, Plan }
 import ./selection { Kept }
 
 // An offer that some basket needs, and the products that its group has to hold.
@@ -18,6 +18,20 @@ pub data Clash { first: OfferIndex, second: OfferIndex, shared: List<Product> }
 pub data Day { needed: List<Needed>, dropped: List<Dropped>, clashes: List<Clash> }
 
 pub fn day(plan: Plan, date: time.Date) -> Day {
+  // No offer goes missing without being reported.
+  claim if succeeds {
+    every at, offer in plan.offers {
+      if offer.runs_on(date) { is_listed(result, at) }
+    }
+  }
+
+  // Nobody pays more for a discount that's dropped or split.
+  claim if succeeds {
+    every product, shelf in plan.shelf {
+      has_best_discount(plan, date, result.needed, product, shelf)
+    }
+  }
+
   mixes = selection.of(plan, date)
   settled = arrange(plan, date, mixes)
   if settled.clashes.is_empty() { return settled }
@@ -26,9 +40,67 @@ pub fn day(plan: Plan, date: time.Date) -> Day {
   if eased == mixes { settled } else { arrange(plan, date, eased) }
 }
 
+spec fn is_listed(day: Day, at: OfferIndex) -> Bool {
+  (any wanted in day.needed { wanted.offer == at })
+    or (any left in day.dropped { left.offer == at })
+}
+
+// If any of the day's discounts saves something on this product, a needed one saves as much.
+spec fn has_best_discount(
+  plan: Plan,
+  date: time.Date,
+  needed: [Needed],
+  product: Product,
+  shelf: Price,
+) -> Bool {
+  every offer in plan.offers {
+    if discounted(offer, date, product, shelf) is some(price) and price < shelf {
+      any at, kept in plan.offers {
+        wants(needed, at, product)
+          and discounted(kept, date, product, shelf) is some(charged)
+          and charged <= price
+      }
+    }
+  }
+}
+
+// What a unit costs with this offer, if it's a discount on that product on that day.
+spec fn discounted(offer: Offer, date: time.Date, product: Product, shelf: Price) -> Reais? {
+  :discount(discount) = offer.deal else return none
+  if offer.first <= date <= offer.last and offer.products.has(product) {
+    discount.unit_price(shelf)
+  } else {
+    none
+  }
+}
+
+spec fn wants(needed: [Needed], at: OfferIndex, product: Product) -> Bool {
+  any wanted in needed { wanted.offer == at and wanted.products.has(product) }
+}
+
 fn arrange(plan: Plan, date: time.Date, mixes: Kept) -> Day {
+  claim every at, offer in plan.offers {
+    if offer.runs_on(date) { is_listed(result, at) }
+  }
+
+  claim every product, shelf in plan.shelf {
+    has_best_discount(plan, date, result.needed, product, shelf)
+  }
+
   var needed = List<Needed>(), unneeded = List<OfferIndex>()
   for at, offer in plan.offers {
+    invariant every done in 0..at {
+      if plan.offers[done].runs_on(date) {
+        (any wanted in needed { wanted.offer == done }) or unneeded.has(done)
+      }
+    }
+
+    invariant every product, shelf in plan.shelf {
+      if best_discount(plan, date, product, shelf) is some(best) and best < at {
+        wants(needed, best, product)
+      }
+    }
+
     if not offer.runs_on(date) { continue }
     products = if plan.is_mix(at) and not mixes.has(at) { [] } else { products_for(plan, date, at) }
     if products.is_empty() {
@@ -51,16 +123,56 @@ fn arrange(plan: Plan, date: time.Date, mixes: Kept) -> Day {
 
 // A mix-and-match keeps all its products. A discount keeps those for which it's the best.
 fn products_for(plan: Plan, date: time.Date, at: OfferIndex) -> List<Product> {
+  claim every product, shelf in plan.shelf {
+    if best_discount(plan, date, product, shelf) == at { result.has(product) }
+  }
+
   products = plan.offers[at].products.keys()
   if plan.is_mix(at) { return products }
-  products.filter(product => best_discount(plan, date, product) == at)
+
+  var best_for = List<Product>()
+  for turn, product in products {
+    invariant every done in products[..turn] {
+      if plan.shelf.get(done) is some(shelf) and best_discount(plan, date, done, shelf) == at {
+        best_for.has(done)
+      }
+    }
+
+    if best_discount(plan, date, product, plan.price_of(product)) == at { best_for.push(product) }
+  }
+
+  best_for
 }
 
 // Returns the earliest of the discounts that take the most off a product, if any takes something.
-fn best_discount(plan: Plan, date: time.Date, product: Product) -> OfferIndex? {
-  shelf = plan.price_of(product)
+fn best_discount(plan: Plan, date: time.Date, product: Product, shelf: Price) -> OfferIndex? {
+  claim if result is some(best) {
+    best < plan.offers.size and discounted(plan.offers[best], date, product, shelf) is not none
+  }
+
+  claim every offer in plan.offers {
+    if discounted(offer, date, product, shelf) is some(price) and price < shelf {
+      result is some(best)
+        and discounted(plan.offers[best], date, product, shelf) is some(lowest)
+        and lowest <= price
+    }
+  }
+
   var best: OfferIndex? = none, lowest: Reais = shelf
-  for at in plan.offers_of(product) {
+  named = plan.offers_of(product)
+  for turn, at in named {
+    invariant match best {
+      some(found) =>
+        found < plan.offers.size and discounted(plan.offers[found], date, product, shelf) == lowest
+      none => lowest == shelf
+    }
+
+    invariant every done in 0..turn {
+      if discounted(plan.offers[named[done]], date, product, shelf) is some(price) {
+        lowest <= price
+      }
+    }
+
     offer = plan.offers[at]
     if offer.deal is :discount(discount) and offer.runs_on(date) {
       price = discount.unit_price(shelf)
