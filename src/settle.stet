@@ -32,6 +32,13 @@ pub fn day(plan: Plan, date: time.Date) -> Day {
     }
   }
 
+  // Each clash is between two needed offers that both want all of its products.
+  claim if succeeds {
+    every clash in result.clashes {
+      is_overlap(result.needed, clash.first, clash.second, clash.shared)
+    }
+  }
+
   mixes = selection.of(plan, date)
   settled = arrange(plan, date, mixes)
   if settled.clashes.is_empty() { return settled }
@@ -74,6 +81,17 @@ spec fn discounted(offer: Offer, date: time.Date, product: Product, shelf: Price
   }
 }
 
+spec fn is_overlap(
+  needed: [Needed],
+  first: OfferIndex,
+  second: OfferIndex,
+  shared: [Product],
+) -> Bool {
+  first != second and shared.size > 0 and every product in shared {
+    wants(needed, first, product) and wants(needed, second, product)
+  }
+}
+
 spec fn wants(needed: [Needed], at: OfferIndex, product: Product) -> Bool {
   any wanted in needed { wanted.offer == at and wanted.products.has(product) }
 }
@@ -85,6 +103,10 @@ fn arrange(plan: Plan, date: time.Date, mixes: Kept) -> Day {
 
   claim every product, shelf in plan.shelf {
     has_best_discount(plan, date, result.needed, product, shelf)
+  }
+
+  claim every clash in result.clashes {
+    is_overlap(result.needed, clash.first, clash.second, clash.shared)
   }
 
   var needed = List<Needed>(), unneeded = List<OfferIndex>()
@@ -184,17 +206,31 @@ fn best_discount(plan: Plan, date: time.Date, product: Product, shelf: Price) ->
 }
 
 fn clashes(plan: Plan, needed: [Needed]) -> List<Clash> {
+  claim every clash in result { is_overlap(needed, clash.first, clash.second, clash.shared) }
+
   // Two discounts never want the same product, so every clash has a mix-and-match.
   var mixes_of = Map<Product, List<OfferIndex>>()
   for wanted in needed {
+    invariant are_wanted(plan, needed, mixes_of)
+
     if not plan.is_mix(wanted.offer) { continue }
-    for product in wanted.products { mixes_of.get_or_insert(product, []).push(wanted.offer) }
+    for product in wanted.products {
+      invariant are_wanted(plan, needed, mixes_of)
+
+      mixes_of.get_or_insert(product, []).push(wanted.offer)
+    }
   }
 
   var shared_by = Map<(OfferIndex, OfferIndex), List<Product>>()
   for wanted in needed {
+    invariant are_overlaps(needed, shared_by)
+
     for product in wanted.products {
+      invariant are_overlaps(needed, shared_by)
+
       for mix in mixes_of.get(product) else continue {
+        invariant are_overlaps(needed, shared_by)
+
         if mix < wanted.offer or not plan.is_mix(wanted.offer) {
           shared_by.get_or_insert((mix, wanted.offer), []).push(product)
         }
@@ -203,4 +239,19 @@ fn clashes(plan: Plan, needed: [Needed]) -> List<Clash> {
   }
 
   shared_by.map(((first, second), shared) => Clash { first, second, shared })
+}
+
+spec fn are_wanted(plan: Plan, needed: [Needed], mixes_of: Map<Product, List<OfferIndex>>) -> Bool {
+  every product, mixes in mixes_of {
+    every mix in mixes {
+      plan.offers.get(mix)?.deal is some(:mix(_)) and wants(needed, mix, product)
+    }
+  }
+}
+
+spec fn are_overlaps(
+  needed: [Needed],
+  shared_by: Map<(OfferIndex, OfferIndex), List<Product>>,
+) -> Bool {
+  every pair, shared in shared_by { is_overlap(needed, pair.0, pair.1, shared) }
 }
