@@ -14,6 +14,7 @@ import ./notation
 import ./outcome
 import ./release { Release }
 import ./reports { Report }
+import ./schedule
 import ./sheet { Mistake }
 import ./test_baskets { TestBasket }
 
@@ -84,12 +85,14 @@ fn finish(
   given: Map<Store, List<TestBasket>>,
 ) -> Finished {
   // A store's file was approved for that store's plan, with all of head office's baskets for it.
+  // Its groups give every product its best discount.
   claim if result.release is some(file) {
-    any release.approve(judged, _, baskets) returned approved {
+    any release.approve(judged, groups, baskets) returned approved {
       approved == file
         and approved.store == store
         and identical(judged, input.plan_for(store, prices, listings))
         and baskets == (given.get(store) else [])
+        and schedule.keeps_discounts(judged, groups)
     }
   }
 

@@ -72,7 +72,7 @@ spec fn has_best_discount(
 }
 
 // What a unit costs with this offer, if it's a discount on that product on that day.
-spec fn discounted(offer: Offer, date: time.Date, product: Product, shelf: Price) -> Reais? {
+pub spec fn discounted(offer: Offer, date: time.Date, product: Product, shelf: Price) -> Reais? {
   :discount(discount) = offer.deal else return none
   if offer.first <= date <= offer.last and offer.products.has(product) {
     discount.unit_price(shelf)
