@@ -1,21 +1,60 @@
 // The price that customers are promised: the lowest total that the offers allow, with each unit in
 // one offer at most. This knows nothing of groups or files.
 
+part proofs/advertised
+
+import time
 import ./checkout { Basket, Line }
-import ./deals { Mix, Product, Reais }
+import ./deals { Price, Product, Reais }
 import ./plan { OfferIndex, Plan }
+import ./proofs/in_order {
+  cost_in_order, count_up, in_order_is_no_dearer, is_in, units_in, whole_sets_leave_none_over,
+}
+import ./ways {
+  Bought, MixOffer, Unit, Use, buys, charge, cost, has_whole_sets, is_allowed, is_lowest, units_of,
+  users,
+}
 
 pub fn price(plan: Plan, basket: Basket) -> Reais {
+  // It's the lowest total of all the ways to use the offers that run on the basket's day.
+  claim is_lowest(plan, units_of(basket.lines), at => runs(plan, at, basket.day), result)
+
   lowest_total(plan, basket.lines, at => plan.offers[at].runs_on(basket.day))
+}
+
+spec fn runs(plan: Plan, at: OfferIndex, day: time.Date) -> Bool {
+  plan.offers.get(at) is some(offer) and offer.first <= day <= offer.last
 }
 
 // What one unit costs outside any set.
 pub fn price_alone(plan: Plan, product: Product, may_use: fn(OfferIndex) -> Bool) -> Reais {
-  shelf = plan.price_of(product)
-  var lowest: Reais = shelf
-  for at in plan.offers_of(product) {
+  lowest_alone(plan, Unit { product, shelf: plan.price_of(product) }, may_use)
+}
+
+fn lowest_alone(plan: Plan, unit: Unit, may_use: fn(OfferIndex) -> Bool) -> Reais {
+  claim is_lowest_alone(plan, unit, may_use, result)
+
+  var lowest: Reais = unit.shelf
+  spec var best: Use = :full_price
+  named = plan.offers_of(unit.product)
+  for turn, at in named {
+    invariant is_alone(plan, Bought { unit, use: best }, may_use)
+      and charge(Bought { unit, use: best }, 0) == lowest.units
+    invariant lowest <= unit.shelf
+    invariant every done in 0..turn {
+      if plan.offers[named[done]].deal is :discount(discount) and may_use(named[done]) {
+        lowest <= discount.unit_price(unit.shelf)
+      }
+    }
+
     if plan.offers[at].deal is :discount(discount) and may_use(at) {
-      lowest = min(lowest, discount.unit_price(shelf))
+      spec best = if discount.unit_price(unit.shelf) < lowest {
+        :discounted(at, discount)
+      } else {
+        best
+      }
+
+      lowest = min(lowest, discount.unit_price(unit.shelf))
     }
   }
 
@@ -24,66 +63,141 @@ pub fn price_alone(plan: Plan, product: Product, may_use: fn(OfferIndex) -> Bool
 
 // How many units are in the unfinished set of each mix-and-match offer.
 type Filled = List<Int>
+type Totals = Map<Filled, Reais>
 
 // An offer does best by making sets from its dearest units down. So this takes the units in that
 // order, and keeps the lowest total so far for each way that sets can be left unfinished.
 pub fn lowest_total(plan: Plan, lines: [Line], may_use: fn(OfferIndex) -> Bool) -> Reais {
+  claim is_lowest(plan, units_of(lines), may_use, result)
+
+  units = units_of(lines)
   mixes = mixes_for(plan, lines, may_use)
   none_filled: Filled = List.filled(mixes.size, 0)
-  var totals = Map<Filled, Reais>(), units_left = lines.sum(line => Int(line.count))
+  var totals: Totals = Map()
   totals[none_filled] = 0.00
+  proof at_the_start(plan, units, may_use, mixes, totals, none_filled)
 
-  for line in lines.sorted_by(line => -line.shelf.units) {
-    alone = price_alone(plan, line.product, may_use)
-    for _ in 0..line.count {
-      units_left -= 1
-      var next = Map<Filled, Reais>()
-      for filled, total in totals {
-        if units_missing(mixes, filled) <= units_left {
-          keep_lower(edit next, filled, total + alone)
-        }
+  for at, unit in units {
+    invariant misses_no_way(plan, units, may_use, mixes, totals, at)
+    invariant has_only_ways(plan, units, may_use, mixes, totals, at)
 
-        for slot, (at, mix) in mixes {
-          if not plan.offers_of(line.product).has(at) { continue }
-          var joined = copy filled
-          joined[slot] = (filled[slot] + 1) % mix.size
-          if units_missing(mixes, joined) > units_left { continue }
-          keep_lower(edit next, joined, total + mix.share(filled[slot], line.shelf))
+    step = Step {
+      mixes,
+      offers: plan.offers_of(unit.product),
+      shelf: unit.shelf,
+      alone: lowest_alone(plan, unit, may_use),
+      units_left: units.size - at - 1,
+    }
+
+    next = step.advance(totals)
+    proof step_misses_no_way(plan, units, may_use, step, totals, next, at)
+    proof step_has_only_ways(plan, units, may_use, step, totals, next, at)
+    totals = next
+  }
+
+  lowest = totals.get(none_filled) else panic("a basket can always be bought without any sets")
+  proof at_the_end(plan, units, may_use, mixes, totals, none_filled, lowest)
+  lowest
+}
+
+fn mixes_for(plan: Plan, lines: [Line], may_use: fn(OfferIndex) -> Bool) -> List<MixOffer> {
+  claim are_usable(plan, result, may_use)
+  claim every line in lines { has_mixes_of(plan, result, may_use, line.product) }
+
+  var mixes = List<MixOffer>()
+  for turn, line in lines {
+    invariant are_usable(plan, mixes, may_use)
+    invariant every done in 0..turn { has_mixes_of(plan, mixes, may_use, lines[done].product) }
+
+    named = plan.offers_of(line.product)
+    for place, at in named {
+      invariant are_usable(plan, mixes, may_use)
+      invariant every done in 0..turn { has_mixes_of(plan, mixes, may_use, lines[done].product) }
+      invariant every done in 0..place {
+        if plan.offers[named[done]].deal is :mix(mix) and may_use(named[done]) {
+          mixes.has(MixOffer { at: named[done], mix })
         }
       }
 
-      totals = next
-    }
-  }
-
-  totals.get(none_filled) else panic("a basket can always be bought without any sets")
-}
-
-fn mixes_for(
-  plan: Plan,
-  lines: [Line],
-  may_use: fn(OfferIndex) -> Bool,
-) -> List<(OfferIndex, Mix)> {
-  var mixes = List<(OfferIndex, Mix)>()
-  for line in lines {
-    for at in plan.offers_of(line.product) {
-      if plan.offers[at].deal is :mix(mix) and may_use(at) { mixes.push_unique((at, mix)) }
+      if plan.offers[at].deal is :mix(mix) and may_use(at) {
+        mixes.push_unique(MixOffer { at, mix })
+      }
     }
   }
 
   mixes
 }
 
-fn units_missing(mixes: [(OfferIndex, Mix)], filled: [Int]) -> Int {
-  var missing = 0
-  for slot, (_, mix) in mixes {
-    if filled[slot] > 0 { missing += mix.size - filled[slot] }
+// The choices for one unit. `offers` are those that name its product.
+type Step { mixes: [MixOffer], offers: [OfferIndex], shelf: Price, alone: Reais, units_left: Int }
+
+fn Step.advance(self, totals: Totals) -> Totals {
+  claim @tries_all(totals, result) and @invents_none(totals, result)
+
+  var next: Totals = Map()
+  for filled, total in totals {
+    invariant every done, its_total in totals {
+      if not _rest.has(done) { @tries_all_from(done, its_total, next) }
+    }
+
+    invariant @invents_none(totals, next)
+
+    @branch(edit next, filled, total)
   }
 
-  missing
+  next
 }
 
-fn keep_lower(edit totals: Map<Filled, Reais>, take filled: Filled, total: Reais) {
+// Adds each choice that leaves enough units to finish the sets.
+fn Step.branch(self, edit next: Totals, filled: Filled, total: Reais) {
+  claim @tries_all_from(filled, total, next)
+  claim is_no_worse(next, old next)
+  claim every key, value in next {
+    (old next).get(key) == value or @leads_to(filled, total, key, value)
+  }
+
+  if @can_finish(filled) { keep_lower(edit next, filled, total + @alone) }
+  prove @tries(filled, total, none, next)
+  prove @leads_by(filled, total, none, filled, total.units + @alone.units)
+
+  for slot, offer in @mixes {
+    invariant @tries(filled, total, none, next)
+    invariant every done in 0..slot { @tries(filled, total, some(done), next) }
+    invariant is_no_worse(next, old next)
+    invariant every key, value in next {
+      (old next).get(key) == value or @leads_to(filled, total, key, value)
+    }
+
+    if not @offers.has(offer.at) { continue }
+    var joined = copy filled
+    joined[slot] = (filled[slot] + 1) % offer.mix.size
+    prove joined == after(@mixes, filled, some(slot))
+    if not @can_finish(joined) { continue }
+    more = total + offer.mix.share(filled[slot], @shelf)
+    prove @leads_by(filled, total, some(slot), joined, more.units)
+    keep_lower(edit next, joined, more)
+  }
+}
+
+fn Step.can_finish(self, filled: [Int]) -> Bool {
+  claim result == (units_missing(@mixes, filled) <= @units_left)
+
+  var missing = 0
+  for slot, offer in @mixes {
+    invariant missing == range_list(0, slot).sum(done => missing_at(@mixes, filled, done))
+
+    if filled[slot] > 0 { missing += offer.mix.size - filled[slot] }
+  }
+
+  missing <= @units_left
+}
+
+fn keep_lower(edit totals: Totals, take filled: Filled, total: Reais) {
+  claim has_at_most(totals, old filled, total.units) and is_no_worse(totals, old totals)
+  claim every key, value in totals {
+    (old totals).get(key) == value or (key == old filled and value == total)
+  }
+
   edit lowest = totals.get_or_insert(filled, total)
   lowest = min(lowest, total)
 }
