@@ -70,6 +70,14 @@ test "a bundle applies to the sets that it makes cheaper" {
   expect charge(juice, [(orange, 1, 6.00), (grape, 2, 8.00)]) == 19.00
 }
 
+test "the largest prices and counts don't overflow" {
+  most: [(Product, Count, Price)] = [(grape, 9999, 999_999.99)]
+  expect charge([], most) == 9_998_999_900.01
+  expect charge([group(1, percent_off(1), [grape])], most) == 9_899_009_900.01
+  expect charge([group(1, pay_for(99, 98), [grape])], most) == 9_897_999_901.02
+  expect charge([group(1, bundle(99, 999_999.99), [grape])], most) == 100_999_998.99
+}
+
 test "different groups don't count together" {
   groups = [group(1, pay_for(2, 1), [orange]), group(2, pay_for(2, 1), [grape])]
   expect charge(groups, [(orange, 1, 6.00), (grape, 1, 8.00)]) == 14.00
