@@ -1,5 +1,5 @@
 import ./checkout { Basket, Checkout }
-import ./model { model_price, random_plan }
+import ./model { crowded_plan, model_price, random_plan }
 import ./samples {
   basket, grape, group, juice_plan, mango, march, offer, orange, pay_for, percent_off,
 }
@@ -27,10 +27,23 @@ test "the baskets show what the old writer got wrong, whichever offer came last"
 }
 
 test "each side of a conflict has a basket that would be overcharged" (seed: u64) {
-  plan = random_plan(seed, days: 2)
+  plan = each(random_plan(seed, days: 2), crowded_plan(seed, days: 2))
   day = settle.day(plan, march(1))
   conflicts = explain(plan, day)
   expect conflicts.size == day.clashes.size
+
+  // A discount's basket is one unit, which the other offer's group would charge in full.
+  for at, clash in day.clashes {
+    Conflict { shared, first, second } = conflicts[at]
+    expect (first.offer, second.offer, shared) == (clash.first, clash.second, clash.shared)
+    if plan.is_mix(second.offer) { continue }
+
+    [line] = second.lines else panic("a discount's basket has one line")
+    expect shared.has(line.product) and line.count == 1
+    exposed = Basket { day: march(1), lines: second.lines }
+    expect second.advertised == model_price([plan.offers[second.offer]], exposed)
+    expect second.without_offer == model_price([plan.offers[first.offer]], exposed)
+  }
 
   for found in conflicts.flat_map(conflict => [conflict.first, conflict.second]) {
     exposed = Basket { day: march(1), lines: found.lines }

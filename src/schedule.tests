@@ -1,6 +1,8 @@
 import ./checkout { Checkout }
 import ./file_format
-import ./model { all_baskets, largest_set, model_price, random_plan }
+import ./model {
+  all_baskets, crowded_plan, largest_crowded_set, largest_set, model_price, random_plan,
+}
 import ./samples {
   grape, group, juice_plan, mango, march, offer, orange, pay_for, percent_off, special,
 }
@@ -60,6 +62,43 @@ test "with no conflict, the checkout charges the advertised price for any basket
   file = file_format.encode(plan.store, schedule.groups)
   for day in 0..=5 {
     baskets = all_baskets(plan, march(day), most_units: largest_set + 1)
+    expect Checkout.ring_up(file, plan.store, baskets)
+      == baskets.map(basket => model_price(plan.offers, basket))
+  }
+}
+
+fn on_day<T: Copy + Owned>(entries: [Dated<T>], day: Int) -> List<T> {
+  entries
+    .filter(entry => entry.period.first <= march(day) <= entry.period.last)
+    .map(entry => entry.value)
+}
+
+test "each conflict and dropped offer is reported for just the days that have it" (seed: u64) {
+  plan = crowded_plan(seed, days: 5)
+  schedule = of(plan)
+  for day in 0..=6 {
+    settled = settle.day(plan, march(day))
+    expect on_day(schedule.dropped, day).sorted_by(dropped => dropped.offer) == settled.dropped
+    expect on_day(schedule.conflicts, day)
+        .sorted_by(found => (found.first.offer, found.second.offer))
+      == conflicts.explain(plan, settled)
+        .sorted_by(found => (found.first.offer, found.second.offer))
+  }
+}
+
+// Head office would take out an offer of each conflict until there were none, and so does this.
+test "once a crowded plan's conflicts are gone, the checkout charges the advertised prices" (
+  seed: u64,
+) {
+  var plan = crowded_plan(seed, days: 3)
+  while of(plan).conflicts.first() is some(found) {
+    given_up = plan.offers[found.value.second.offer].id
+    plan = Plan.new(plan.store, plan.shelf, plan.offers.filter(each => each.id != given_up))
+  }
+
+  file = file_format.encode(plan.store, of(plan).groups)
+  for day in 0..=4 {
+    baskets = all_baskets(plan, march(day), most_units: largest_crowded_set)
     expect Checkout.ring_up(file, plan.store, baskets)
       == baskets.map(basket => model_price(plan.offers, basket))
   }
