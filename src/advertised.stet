@@ -28,6 +28,9 @@ spec fn runs(plan: Plan, at: OfferIndex, day: time.Date) -> Bool {
 
 // What one unit costs outside any set.
 pub fn price_alone(plan: Plan, product: Product, may_use: fn(OfferIndex) -> Bool) -> Reais {
+  claim plan.shelf.get(product) is some(shelf)
+    and is_lowest_alone(plan, Unit { product, shelf }, may_use, result)
+
   lowest_alone(plan, Unit { product, shelf: plan.price_of(product) }, may_use)
 }
 

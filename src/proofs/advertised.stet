@@ -3,11 +3,11 @@
 
 part of advertised
 
-spec fn is_alone(plan: Plan, bought: Bought, may_use: fn(OfferIndex) -> Bool) -> Bool {
+pub spec fn is_alone(plan: Plan, bought: Bought, may_use: fn(OfferIndex) -> Bool) -> Bool {
   bought.use is not :in_set(_, _) and is_allowed(plan, bought, may_use)
 }
 
-spec fn is_lowest_alone(
+pub spec fn is_lowest_alone(
   plan: Plan,
   unit: Unit,
   may_use: fn(OfferIndex) -> Bool,
