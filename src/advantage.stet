@@ -3,11 +3,22 @@
 // If the rivals can match the price of every single set of the offer, they can match any basket, by
 // replacing its sets one at a time. So only baskets of exactly one set have to be searched.
 
+part proofs/advantage
+
 import ./advertised { lowest_total }
-import ./candidates
+import ./candidates {
+  Candidate, are_accurate, are_from, every_set_has_a_cutoff, has_cutoffs, is_replaced, is_set_of,
+  is_within, shortlists_are_enough,
+}
 import ./checkout { Line }
 import ./deals { Mix, Price, Product, Reais }
 import ./plan { OfferIndex, Plan }
+import ./proofs/buying {
+  buy_again, buy_at_lowest, buy_both, buy_nothing, buy_with_match, more_offers_match,
+}
+import ./proofs/cutoffs { allowance_of, weight_of }
+import ./receipts { can_buy, is_stocked, set_price }
+import ./ways { Unit, is_lowest, units_like, units_of }
 
 // Where a large set's rivals also overlap each other, the search is exponential. It then gives up
 // after this many picks of three or more products, which takes some seconds, and never guesses.
@@ -18,11 +29,20 @@ pub data TooTangled { offer: OfferIndex }
 // Returns a set that's cheaper with the offer than with any use of its rivals, or none if there's
 // no such set. It prefers sets of few different products.
 pub fn find(plan: Plan, at: OfferIndex, mix: Mix, is_rival: fn(OfferIndex) -> Bool) -> List<Line>? {
+  claim if succeeds and result is none { matches_every_set(plan, at, mix, is_rival) }
+
   if plain_set(plan, at, mix, is_rival) is some(lines) { return lines }
 
   // An offer that's beaten is nearly always beaten by the discounts or by one other offer, which is
   // much quicker to show.
   if mixed_set(plan, at, mix, other => not plan.is_mix(other) and is_rival(other)) is none {
+    proof more_rivals_match(
+      plan,
+      at,
+      mix,
+      other => not plan.is_mix(other) and is_rival(other),
+      is_rival,
+    )
     return none
   }
 
@@ -31,10 +51,29 @@ pub fn find(plan: Plan, at: OfferIndex, mix: Mix, is_rival: fn(OfferIndex) -> Bo
       continue
     }
 
-    if mixed_set(plan, at, mix, other => other == rival) is none { return none }
+    if mixed_set(plan, at, mix, other => other == rival) is none {
+      proof more_rivals_match(plan, at, mix, other => other == rival, is_rival)
+      return none
+    }
   }
 
   mixed_set(plan, at, mix, is_rival)
+}
+
+// The rivals can sell any one set of the offer's products for no more than the offer would.
+pub spec fn matches_every_set(
+  plan: Plan,
+  at: OfferIndex,
+  mix: Mix,
+  is_rival: fn(OfferIndex) -> Bool,
+) -> Bool {
+  at < plan.offers.size and every set: List<Unit> {
+    if set.size == mix.size and every unit in set {
+      is_stocked(plan, unit) and plan.offers[at].products.has(unit.product)
+    } {
+      can_buy(plan, is_rival, set, set_price(mix, set))
+    }
+  }
 }
 
 // Whether these lines, which make up one set, cost less with the offer than with its rivals.
@@ -71,6 +110,9 @@ type Pick { lines: List<Line>, score: Reais }
 // The best pick that's been found for each number of units.
 type Picks = Map<Int, Pick>
 
+// One round of the search, which picks at most `variety` different products from each shortlist.
+type Round { plan: read Plan, offer: OfferIndex, mix: Mix, cutoff: Price, variety: Int }
+
 // For each cutoff, finds each family's best picks and joins them into the best set. It starts with
 // one product from each family, and allows more until the shortlists are used up.
 fn mixed_set(
@@ -79,87 +121,323 @@ fn mixed_set(
   mix: Mix,
   is_rival: fn(OfferIndex) -> Bool,
 ) -> List<Line>? {
+  claim if succeeds and result is none { matches_every_set(plan, at, mix, is_rival) }
+
   products = candidates.of(plan, at, mix, is_rival)
   families = candidates.families(products)
-  fewest_units = if families.size == 1 { mix.size } else { 1 }
+  cutoffs = candidates.cutoffs(mix, products)
 
-  var tangled_picks = 0
-  for variety in 1..=mix.size {
+  var tangled_picks = 0, variety = 1
+  loop {
+    invariant variety >= 1
+
     var has_more = false
-    for cutoff in candidates.cutoffs(mix, products) {
-      var best: Picks = Map.of_pairs([(0, Pick { lines: [], score: 0.00 })])
-      for family in families {
-        shortlist = candidates.shortlist(family, cutoff)
-        if shortlist.size > variety { has_more = true }
-
-        var picks: Picks = Map()
-        for units in fewest_units..=mix.size {
-          each_pick(plan, shortlist, variety, units, [], lines => {
-            if lines.size >= 3 { tangled_picks += 1 }
-            if tangled_picks > most_tangled_picks { fail TooTangled { offer: at } }
-
-            score = lowest_total(plan, lines, is_rival) - weight(lines, cutoff)
-            keep_better(edit picks, units, Pick { lines: copy lines, score })
-          })
-        }
-
-        best = joined(best, picks, mix.size)
+    for turn, cutoff in cutoffs {
+      invariant if not has_more {
+        every done in 0..turn { has_no_lead(plan, mix, is_rival, products, cutoffs[done]) }
       }
 
-      set = best.get(mix.size) else panic("any one product can fill a set")
-      if is_cheaper(plan, mix, set.lines, is_rival) { return set.lines }
+      shortlists = families.map(family => candidates.shortlist(family, cutoff))
+      round = Round { plan, offer: at, mix, cutoff, variety }
+      set = round.best_set(shortlists, is_rival, edit tangled_picks)
+      if set.score + allowance(mix, cutoff) > 0.00 { return set.lines }
+
+      if variety < mix.size and shortlists.any(shortlist => shortlist.size > variety) {
+        has_more = true
+      } else {
+        proof round_shows_no_lead(round, is_rival, products, families, shortlists, set.score.units)
+      }
     }
 
-    if not has_more { break }
-  }
+    if not has_more {
+      proof no_lead_at_any_cutoff(plan, at, mix, is_rival, products, cutoffs)
+      return none
+    }
 
-  none
+    variety += 1
+  }
 }
 
-// The offer's price for a set with this cutoff, give or take a constant.
+// The offer's price for a set with this cutoff is the set's weight, less the allowance.
 fn weight(lines: [Line], cutoff: Price) -> Reais {
-  lines.sum(line => max(line.shelf, cutoff) * line.count)
+  claim result.units == weight_of(spelled_out(lines), cutoff)
+
+  var total: Reais = 0.00
+  for at, line in lines {
+    invariant total.units == weight_of(spelled_out(lines[..at]), cutoff)
+
+    proof one_more_line(lines[..at], line, cutoff)
+    prove lines[..at] + [line] == lines[..at + 1]
+    total += max(line.shelf, cutoff) * line.count
+  }
+
+  total
+}
+
+fn allowance(mix: Mix, cutoff: Price) -> Reais {
+  claim result.units == allowance_of(mix, cutoff)
+
+  match mix.charge {
+    :pay_for(paid) => cutoff * (mix.size - paid)
+    :bundle(price) => cutoff * mix.size - price
+  }
+}
+
+fn Round.best_set(
+  self,
+  shortlists: [List<Product>],
+  is_rival: fn(OfferIndex) -> Bool,
+  edit tangled_picks: Int,
+) -> Pick {
+  claim if succeeds and @is_complete(shortlists) {
+    @bounds(is_rival, all_of(shortlists), @mix.size, result.score.units)
+  }
+
+  fewest_units = if shortlists.size == 1 { @mix.size } else { 1 }
+  var best: Picks = Map()
+  best[0] = Pick { lines: [], score: 0.00 }
+  proof nothing_picked(self, is_rival, best, fewest_units)
+
+  for at, shortlist in shortlists {
+    invariant if @is_complete(shortlists) {
+      @has_picks(is_rival, all_of(shortlists[..at]), best, fewest_units) and has_empty_pick(best)
+    }
+
+    picks = @best_picks(shortlist, fewest_units, is_rival, edit tangled_picks)
+    next = joined(best, picks, @mix.size)
+    proof if @is_complete(shortlists) {
+      one_more_family(
+        self,
+        is_rival,
+        all_of(shortlists[..at]),
+        shortlist,
+        best,
+        picks,
+        next,
+        fewest_units,
+      )
+    }
+
+    prove all_of(shortlists[..at + 1]) == all_of(shortlists[..at]) + shortlist
+    best = next
+  }
+
+  prove shortlists[..shortlists.size] == shortlists
+  best.get(@mix.size) else panic("any one product can fill a set")
+}
+
+fn Round.best_picks(
+  self,
+  shortlist: [Product],
+  fewest_units: Int,
+  is_rival: fn(OfferIndex) -> Bool,
+  edit tangled_picks: Int,
+) -> Picks {
+  require fewest_units >= 1
+  claim if succeeds and @variety >= min(shortlist.size, @mix.size) {
+    @has_picks(is_rival, shortlist, result, fewest_units)
+  }
+
+  var picks: Picks = Map()
+  for units in fewest_units..@mix.size + 1 {
+    invariant if @variety >= min(shortlist.size, @mix.size) {
+      every part: List<Unit> {
+        if fewest_units <= part.size < units and are_from(@plan, part, shortlist) {
+          @covers(is_rival, picks.get(part.size), part)
+        }
+      }
+    }
+
+    var best: Pick? = none
+    @try_each(shortlist, @variety, units, [], is_rival, edit best, edit tangled_picks)
+    if best is some(pick) { picks[units] = pick }
+  }
+
+  picks
 }
 
 fn joined(earlier: Picks, family: Picks, most_units: Int) -> Picks {
+  claim is_no_worse(result, earlier) and has_all_pairs(result, earlier, family, most_units)
+
   var best = copy earlier
   for units, pick in earlier {
-    for more_units, more in family {
-      if units + more_units > most_units { continue }
-      both = Pick { lines: pick.lines + more.lines, score: pick.score + more.score }
-      keep_better(edit best, units + more_units, both)
+    invariant is_no_worse(best, earlier)
+    invariant every done, its in earlier {
+      if not _rest.has(done) { has_pairs(best, done, its, family, most_units) }
     }
+
+    add_pairs(edit best, units, pick, family, most_units)
   }
 
   best
 }
 
+fn add_pairs(edit best: Picks, units: Int, pick: Pick, family: Picks, most_units: Int) {
+  claim is_no_worse(best, old best) and has_pairs(best, units, pick, family, most_units)
+
+  for more_units, more in family {
+    invariant is_no_worse(best, old best)
+    invariant every done, its in family {
+      if not _rest.has(done) and units + done <= most_units {
+        scores(best, units + done, pick.score.units + its.score.units)
+      }
+    }
+
+    if units + more_units > most_units { continue }
+    both = Pick { lines: pick.lines + more.lines, score: pick.score + more.score }
+    keep_better(edit best, units + more_units, both)
+  }
+}
+
 fn keep_better(edit picks: Picks, units: Int, take pick: Pick) {
+  claim is_no_worse(picks, old picks) and scores(picks, units, (old pick).score.units)
+
   if picks.get(units) is some(kept) and kept.score >= pick.score { return }
   picks[units] = pick
 }
 
-// Visits each way to add `units` units of at most `variety` of the products to the lines.
-fn each_pick<E>(
-  plan: Plan,
+// Tries each way to add `units` units of at most `variety` of the products to the lines.
+fn Round.try_each(
+  self,
   products: [Product],
   variety: Int,
   units: Int,
   lines: [Line],
-  visit: fn([Line]) fails E,
+  is_rival: fn(OfferIndex) -> Bool,
+  edit best: Pick?,
+  edit tangled_picks: Int,
 ) {
-  for at, product in products {
-    visit(lines + [plan.line(product, units)])
-    if variety == 1 { continue }
-    for count in reverse 1..units {
-      each_pick(
-        plan,
-        products[at + 1..],
-        variety - 1,
-        units - count,
-        lines + [plan.line(product, count)],
-        visit,
-      )
+  require units >= 1
+  proved require are_stocked(@plan, lines)
+  claim is_as_good(best, old best)
+  claim if succeeds and variety >= min(products.size, units) {
+    every more: List<Unit> {
+      if more.size == units and are_from(@plan, more, products) {
+        @covers(is_rival, best, spelled_out(lines) + more)
+      }
     }
   }
+
+  spec is_complete = variety >= min(products.size, units)
+  for at, product in products {
+    invariant is_as_good(best, old best)
+    invariant if is_complete {
+      every more: List<Unit> {
+        if more.size == units
+            and are_from(@plan, more, products)
+            and not are_from(@plan, more, products[at..]) {
+          @covers(is_rival, best, spelled_out(lines) + more)
+        }
+      }
+    }
+
+    spec before = best
+    @try_first(
+      product,
+      products[at + 1..],
+      variety,
+      units,
+      lines,
+      is_rival,
+      edit best,
+      edit tangled_picks,
+    )
+    prove products[at..] == [product] + products[at + 1..]
+    proof still_covers(self, is_rival, before, best)
+  }
+
+  prove every more: List<Unit> {
+    if more.size == units { not are_from(@plan, more, products[products.size..]) }
+  } by {
+    prove more.has(more[0])
+  }
+}
+
+// Tries the ways that have at least one unit of `first`, from all of them down to one.
+fn Round.try_first(
+  self,
+  first: Product,
+  others: [Product],
+  variety: Int,
+  units: Int,
+  lines: [Line],
+  is_rival: fn(OfferIndex) -> Bool,
+  edit best: Pick?,
+  edit tangled_picks: Int,
+) {
+  require units >= 1
+  proved require are_stocked(@plan, lines)
+  claim is_as_good(best, old best)
+  claim if succeeds and variety >= min(others.size + 1, units) {
+    every more: List<Unit> {
+      if more.size == units
+          and are_from(@plan, more, [first] + others)
+          and not are_from(@plan, more, others) {
+        @covers(is_rival, best, spelled_out(lines) + more)
+      }
+    }
+  }
+
+  alone = @plan.line(first, units)
+  @try_pick(lines + [alone], is_rival, edit best, edit tangled_picks)
+  spec unit = unit_of(alone)
+  proof all_of_first(self, is_rival, best, lines, alone)
+  if variety == 1 {
+    proof one_product_only(@plan, unit, others, units)
+    return
+  }
+
+  for count in reverse 1..units {
+    invariant is_as_good(best, old best)
+    invariant if variety >= min(others.size + 1, units) {
+      every more: List<Unit> {
+        if more.size == units
+            and are_from(@plan, more, [first] + others)
+            and more.count_of(unit) >= count {
+          @covers(is_rival, best, spelled_out(lines) + more)
+        }
+      }
+    }
+
+    spec before = best
+    line = @plan.line(first, count)
+    @try_each(
+      others,
+      variety - 1,
+      units - count,
+      lines + [line],
+      is_rival,
+      edit best,
+      edit tangled_picks,
+    )
+    proof still_covers(self, is_rival, before, best)
+    proof if variety >= min(others.size + 1, units) {
+      some_of_first(self, is_rival, best, lines, line, others, units)
+    }
+  }
+
+  proof first_is_there(@plan, unit, others)
+}
+
+fn Round.try_pick(
+  self,
+  lines: [Line],
+  is_rival: fn(OfferIndex) -> Bool,
+  edit best: Pick?,
+  edit tangled_picks: Int,
+) {
+  proved require are_stocked(@plan, lines)
+  claim is_as_good(best, old best)
+  claim if succeeds { @covers(is_rival, best, spelled_out(lines)) }
+
+  if lines.size >= 3 { tangled_picks += 1 }
+  if tangled_picks > most_tangled_picks { fail TooTangled { offer: @offer } }
+
+  lowest = lowest_total(@plan, lines, is_rival)
+  score = lowest - weight(lines, @cutoff)
+  if best is none or (best is some(kept) and kept.score < score) {
+    best = Pick { lines: copy lines, score }
+  }
+
+  proof pick_is_covered(self, is_rival, best, lines, units_of(lines), lowest)
 }

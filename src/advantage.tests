@@ -141,7 +141,9 @@ test "the shortlists never hide a set that has an advantage" {
     has_advantage = all_baskets(plan, march(1), most_units: mix.size)
       .filter(basket => basket.lines.sum(line => Int(line.count)) == mix.size)
       .any(basket => is_cheaper(plan, mix, basket.lines, other => other != 0))
-    expect (advantage(plan) is not none) == has_advantage
+    found = find(plan, 0, mix, other => other != 0)
+    expect (found is not none) == has_advantage
+    if found is some(lines) { expect is_cheaper(plan, mix, lines, other => other != 0) }
     if has_advantage { mixed_only += 1 }
   }
 

@@ -53,7 +53,7 @@ pub fn units_of(lines: [checkout.Line]) -> List<Unit> {
   units
 }
 
-spec fn units_like(line: checkout.Line, unit: Unit) -> Int {
+pub spec fn units_like(line: checkout.Line, unit: Unit) -> Int {
   if line.product == unit.product and line.shelf == unit.shelf { line.count } else { 0 }
 }
 
