@@ -22,7 +22,7 @@ pub fn price(plan: Plan, basket: Basket) -> Reais {
   lowest_total(plan, basket.lines, at => plan.offers[at].runs_on(basket.day))
 }
 
-spec fn runs(plan: Plan, at: OfferIndex, day: time.Date) -> Bool {
+pub spec fn runs(plan: Plan, at: OfferIndex, day: time.Date) -> Bool {
   plan.offers.get(at) is some(offer) and offer.first <= day <= offer.last
 }
 

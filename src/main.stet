@@ -85,7 +85,7 @@ fn finish(
   given: Map<Store, List<TestBasket>>,
 ) -> Finished {
   // A store's file was approved for that store's plan, with all of head office's baskets for it.
-  // Its groups give every product its best discount.
+  // Nobody pays more for what its groups leave out.
   claim if result.release is some(file) {
     any release.approve(judged, groups, baskets) returned approved {
       approved == file
@@ -93,6 +93,7 @@ fn finish(
         and identical(judged, input.plan_for(store, prices, listings))
         and baskets == (given.get(store) else [])
         and schedule.keeps_discounts(judged, groups)
+        and schedule.keeps_mixes(judged, groups)
     }
   }
 

@@ -18,14 +18,15 @@ pub data Outcome { verdict: Verdict, dropped: List<Dated<Dropped>> }
 
 // `given` has head office's own test baskets for the store.
 pub fn of(plan: Plan, given: [TestBasket]) -> Outcome {
-  // A file is only released if it was approved for this plan, with all of these baskets. Its groups
-  // give every product its best discount.
+  // A file is only released if it was approved for this plan, with all of these baskets. Nobody
+  // pays more for what its groups leave out.
   claim if result.verdict is :released(file, _) {
     any release.approve(judged, groups, baskets) returned approved {
       approved == file
         and identical(judged, plan)
         and baskets == given
         and schedule.keeps_discounts(plan, groups)
+        and schedule.keeps_mixes(plan, groups)
     }
   }
 

@@ -1,11 +1,16 @@
 // Splits a store's offers by date. Each stretch of days on which the same offers run is settled
 // once, and then neighboring stretches are joined wherever they came out the same.
 
+part proofs/schedule
+
 import time
+import ./advertised { runs }
 import ./checkout { Group }
 import ./conflicts { Conflict }
-import ./plan { Offer, Plan }
-import ./settle { Dropped, Needed, discounted }
+import ./plan { Offer, OfferIndex, Plan }
+import ./proofs/buying { match_in_turn, more_offers_match }
+import ./receipts { are_matched }
+import ./settle { Dropped, Needed, discounted, is_kept }
 
 pub data Period { first: time.Date, last: time.Date } where first <= last
 pub data Dated<T> { period: Period, value: T }
@@ -22,10 +27,14 @@ pub fn of(plan: Plan) -> Schedule {
   // a product, that product is in a group whose discount saves as much.
   claim if succeeds { keeps_discounts(plan, result.groups) }
 
+  // Nobody pays more for a mix-and-match that's dropped, on any day and for any basket.
+  claim if succeeds { keeps_mixes(plan, result.groups) }
+
   var needed = Timeline<Needed> {}, dropped = Timeline<Dropped> {}, clashing = Timeline<Conflict> {}
   stretches = periods(plan.offers)
   for at, period in stretches {
     invariant every done in 0..at { has_discounts(plan, needed.entries, stretches[done]) }
+    invariant every done in 0..at { has_mixes(plan, needed.entries, stretches[done]) }
 
     day = settle.day(plan, period.first)
     clashing.add(period, conflicts.explain(plan, day))
@@ -33,11 +42,34 @@ pub fn of(plan: Plan) -> Schedule {
     dropped.add(period, day.dropped)
   }
 
-  Schedule {
-    groups: groups_of(plan, needed.entries),
-    dropped: dropped.entries,
-    conflicts: clashing.entries,
+  groups = needed.entries.map(entry => Group {
+    offer: plan.offers[entry.value.offer].id,
+    first: entry.period.first,
+    last: entry.period.last,
+    deal: plan.offers[entry.value.offer].deal,
+    products: entry.value.products,
+  })
+
+  proof every_day_keeps_mixes(plan, stretches, needed.entries, groups)
+
+  Schedule { groups, dropped: dropped.entries, conflicts: clashing.entries }
+}
+
+// Whatever a day's offers let a customer buy, they can buy for no more with its discounts and the
+// mix-and-match offers that have a whole group that day.
+pub spec fn keeps_mixes(plan: Plan, groups: [Group]) -> Bool {
+  every day: time.Date {
+    are_matched(plan, at => runs(plan, at, day), at => is_written(plan, groups, day, at))
   }
+}
+
+spec fn is_written(plan: Plan, groups: [Group], day: time.Date, at: OfferIndex) -> Bool {
+  runs(plan, at, day)
+    and (plan.offers[at].deal is :discount(_) or any group in groups {
+      group.first <= day <= group.last
+        and group.deal == plan.offers[at].deal
+        and every product in plan.offers[at].products { group.products.has(product) }
+    })
 }
 
 pub spec fn keeps_discounts(plan: Plan, groups: [Group]) -> Bool {
@@ -57,47 +89,10 @@ pub spec fn keeps_discounts(plan: Plan, groups: [Group]) -> Bool {
   }
 }
 
-// The same, for the discounts of one period, before its entries are made into groups.
-spec fn has_discounts(plan: Plan, entries: [Dated<Needed>], period: Period) -> Bool {
-  every offer in plan.offers {
-    every product, shelf in plan.shelf {
-      if discounted(offer, period.first, product, shelf) is some(price) and price < shelf {
-        any entry in entries {
-          entry.period.covers(period)
-            and entry.value.products.has(product)
-            and plan.offers.get(entry.value.offer)?.deal is some(:discount(kept))
-            and kept.unit_price(shelf) <= price
-        }
-      }
-    }
-  }
-}
-
-spec fn Period.covers(self, other: Period) -> Bool { @first <= other.first and other.last <= @last }
-
-fn groups_of(plan: Plan, entries: [Dated<Needed>]) -> List<Group> {
-  entries.map(entry => Group {
-    offer: plan.offers[entry.value.offer].id,
-    first: entry.period.first,
-    last: entry.period.last,
-    deal: plan.offers[entry.value.offer].deal,
-    products: entry.value.products,
-  })
-}
-
 // Cuts the calendar before each offer's first day and after its last. Day numbers are used because
 // the last date of all has no date after it.
 fn periods(offers: [Offer]) -> List<Period> {
-  // Each day of an offer is in a period that the offer runs throughout.
-  claim every offer in offers {
-    every day: time.Date {
-      if offer.runs_on(day) {
-        any period in result {
-          offer.first <= period.first <= day <= period.last <= offer.last
-        }
-      }
-    }
-  }
+  claim are_periods_of(result, offers)
 
   var cuts = List<Int>()
   for offer in offers {
@@ -116,6 +111,7 @@ fn periods(offers: [Offer]) -> List<Period> {
 
   var found = List<Period>()
   for at in 1..cuts.size {
+    invariant every period in found { is_steady(period, offers) }
     invariant every offer in offers {
       every day: time.Date {
         if offer.runs_on(day) and day.day_number() < cuts[at - 1] {
@@ -155,16 +151,5 @@ fn Timeline.add(edit self, period: Period, values: [T]) {
       @latest[value] = @entries.size
       @entries.push(Dated { period, value })
     }
-  }
-}
-
-spec fn holds<T: Equal>(entries: [Dated<T>], value: T, period: Period) -> Bool {
-  any entry in entries { entry.value == value and entry.period.covers(period) }
-}
-
-// No entry has lost a day.
-spec fn grows<T: Equal>(was: [Dated<T>], now: [Dated<T>]) -> Bool {
-  was.size <= now.size and every at, entry in was {
-    now[at].value == entry.value and now[at].period.covers(entry.period)
   }
 }

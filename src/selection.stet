@@ -1,44 +1,73 @@
 // Selects the mix-and-match offers to keep on one day. With the day's discounts, they charge what
 // all the offers would for every basket, and none of them could be left out.
 
+part proofs/selection
+
 import time
-import ./advantage
-import ./advertised { price_alone }
+import ./advantage { matches_every_set }
+import ./advertised { price_alone, runs }
 import ./deals { Product, SetSize }
 import ./plan { OfferIndex, Plan }
+import ./proofs/buying { buy_item, buy_with_match, match_in_turn, match_items, more_offers_match }
+import ./receipts { Item, are_matched, can_buy, is_item, price_of }
 
 pub type Kept = Set<OfferIndex>
+
+// Whatever the day's offers let a customer buy, its discounts and the kept offers do for no more.
+pub spec fn is_enough(plan: Plan, date: time.Date, kept: Kept) -> Bool {
+  are_matched(plan, at => runs(plan, at, date), at => is_left(plan, date, kept, at))
+}
+
+pub spec fn is_left(plan: Plan, date: time.Date, kept: Kept, at: OfferIndex) -> Bool {
+  runs(plan, at, date) and (plan.offers[at].deal is :discount(_) or kept.has(at))
+}
 
 // Small sets go first, since they're quick to judge and leave the large ones fewer rivals. Later
 // offers go before earlier ones, so that the earlier of two equals is kept.
 pub fn of(plan: Plan, date: time.Date) -> Kept {
-  var mixes = List<(Int, OfferIndex)>()
+  claim if succeeds { is_enough(plan, date, result) }
+
+  var mixes = List<(Int, OfferIndex)>(), kept: Kept = Set()
   for at, offer in plan.offers {
-    if offer.deal is :mix(mix) and offer.runs_on(date) { mixes.push((mix.size, at)) }
+    invariant every done in 0..at {
+      if runs(plan, done, date) { is_left(plan, date, kept, done) }
+    }
+
+    if offer.deal is :mix(mix) and offer.runs_on(date) {
+      mixes.push((mix.size, at))
+      kept.add(at)
+    }
   }
 
+  proof more_offers_match(plan, at => runs(plan, at, date), at => is_left(plan, date, kept, at))
   in_turn = mixes.sorted_by(((size, at)) => (size, -at)).map(((_, at)) => at)
-  var kept = Set.of(in_turn)
   drop_beaten(plan, date, edit kept, in_turn)
   kept
 }
 
 // Offers are dropped one at a time, so that two equal ones can't each excuse the other.
 fn drop_beaten(plan: Plan, date: time.Date, edit kept: Kept, in_turn: [OfferIndex]) {
+  proved require is_enough(plan, date, kept)
+  claim if succeeds { is_enough(plan, date, kept) }
+
   for at in in_turn {
-    if kept.has(at) and is_beaten(plan, date, kept, at) { kept.swap_remove(at) }
+    invariant is_enough(plan, date, kept)
+
+    if kept.has(at) and is_beaten(plan, date, kept, at) {
+      spec before = kept
+      kept.swap_remove(at)
+      proof dropping_costs_nothing(plan, date, before, at, kept)
+    }
   }
 }
 
 // Whether the discounts and the other kept offers match this one on every basket.
 fn is_beaten(plan: Plan, date: time.Date, kept: Kept, at: OfferIndex) -> Bool {
+  claim if succeeds and result { is_matched(plan, date, kept, at) }
+
   :mix(mix) = plan.offers[at].deal else return false
   found = advantage.find(plan, at, mix, other => {
-    if plan.is_mix(other) {
-      other != at and kept.has(other)
-    } else {
-      plan.offers[other].runs_on(date)
-    }
+    other != at and plan.offers[other].runs_on(date) and (not plan.is_mix(other) or kept.has(other))
   })
 
   found is none
@@ -47,6 +76,9 @@ fn is_beaten(plan: Plan, date: time.Date, kept: Kept, at: OfferIndex) -> Bool {
 // An offer in a clash may only be needed because its equal was dropped in its place. This swaps
 // such offers until no contested product can be in fewer groups, unless another is in more.
 pub fn eased(plan: Plan, date: time.Date, take kept: Kept, contested: [Product]) -> Kept {
+  proved require is_enough(plan, date, kept)
+  claim if succeeds { is_enough(plan, date, result) }
+
   involved =
     Set.of(contested.flat_map(product => plan.offers_of(product).filter(at => kept.has(at))))
   fixed = involved.filter(at => swapped_out(plan, date, kept, Set(), at) is none)
@@ -54,8 +86,12 @@ pub fn eased(plan: Plan, date: time.Date, take kept: Kept, contested: [Product])
   // What can't be done for a product can't be done for another that has the same offers.
   var stuck = Set<List<OfferIndex>>()
   for product in contested {
+    invariant is_enough(plan, date, kept)
+
     offers = plan.offers_of(product)
     while not stuck.has(offers) and groups_for(plan, date, kept, product) > 1 {
+      invariant is_enough(plan, date, kept)
+
       search = Search { plan, date, fixed, start: kept, target: product }
       match search.relieve(kept, Set(), product) {
         some(better) => kept = better
@@ -80,6 +116,9 @@ type Search {
 // Any answer has to do without one of the crowded product's offers, so this tries each in turn. The
 // ones that are `gone` may not come back.
 fn Search.relieve(self, kept: Kept, gone: Kept, crowded: Product) -> Kept? {
+  proved require is_enough(@plan, @date, kept)
+  claim if succeeds and result is some(found) { is_enough(@plan, @date, found) }
+
   for at in @plan.offers_of(crowded) {
     if not kept.has(at) or @fixed.has(at) { continue }
     next = swapped_out(@plan, @date, kept, gone, at) else continue
@@ -108,6 +147,9 @@ fn Search.crowded_product(self, kept: Kept) -> Product? {
 // Drops a kept offer by bringing back others, if any can stand in for it. A copy of it would be no
 // better.
 fn swapped_out(plan: Plan, date: time.Date, kept: Kept, gone: Kept, at: OfferIndex) -> Kept? {
+  proved require is_enough(plan, date, kept)
+  claim if succeeds and result is some(found) { is_enough(plan, date, found) }
+
   stand_ins = peers(plan, date, at).filter(other => {
     not kept.has(other) and not gone.has(other) and not is_copy(plan, at, other)
   })
@@ -115,11 +157,14 @@ fn swapped_out(plan: Plan, date: time.Date, kept: Kept, gone: Kept, at: OfferInd
   if stand_ins.is_empty() { return none }
 
   var next = Set.of(kept.keys() + stand_ins)
+  proof keeping_more_costs_nothing(plan, date, kept, next)
   drop_beaten(plan, date, edit next, [at])
   if next.has(at) { return none }
 
   drop_beaten(plan, date, edit next, stand_ins)
   for back in stand_ins.filter(other => next.has(other)) {
+    invariant is_enough(plan, date, next)
+
     drop_beaten(plan, date, edit next, peers(plan, date, back))
   }
 

@@ -1,8 +1,11 @@
 // Settles one store's offers for one day: which get a group, which are dropped and which conflict.
 
 import time
+import ./advertised { runs }
 import ./deals { Price, Product, Reais }
 import ./plan { Offer, OfferIndex, Plan }
+import ./proofs/buying { match_in_turn, more_offers_match }
+import ./receipts { are_matched }
 import ./selection { Kept }
 
 // An offer that some basket needs, and the products that its group has to hold.
@@ -32,6 +35,9 @@ pub fn day(plan: Plan, date: time.Date) -> Day {
     }
   }
 
+  // Nobody pays more for a mix-and-match that's dropped, whatever they buy.
+  claim if succeeds { keeps_mixes(plan, date, result.needed) }
+
   // Each clash is between two needed offers that both want all of its products.
   claim if succeeds {
     every clash in result.clashes {
@@ -45,6 +51,19 @@ pub fn day(plan: Plan, date: time.Date) -> Day {
 
   eased = selection.eased(plan, date, mixes, settled.clashes.flat_map(clash => clash.shared))
   if eased == mixes { settled } else { arrange(plan, date, eased) }
+}
+
+pub spec fn keeps_mixes(plan: Plan, date: time.Date, needed: [Needed]) -> Bool {
+  are_matched(plan, at => runs(plan, at, date), at => is_kept(plan, date, needed, at))
+}
+
+// One of the day's discounts, or a mix-and-match that's needed with all of its products.
+pub spec fn is_kept(plan: Plan, date: time.Date, needed: [Needed], at: OfferIndex) -> Bool {
+  runs(plan, at, date)
+    and (plan.offers[at].deal is :discount(_) or any wanted in needed {
+      wanted.offer == at
+        and every product in plan.offers[at].products { wanted.products.has(product) }
+    })
 }
 
 spec fn is_listed(day: Day, at: OfferIndex) -> Bool {
@@ -97,6 +116,8 @@ spec fn wants(needed: [Needed], at: OfferIndex, product: Product) -> Bool {
 }
 
 fn arrange(plan: Plan, date: time.Date, mixes: Kept) -> Day {
+  proved require selection.is_enough(plan, date, mixes)
+  claim keeps_mixes(plan, date, result.needed)
   claim every at, offer in plan.offers {
     if offer.runs_on(date) { is_listed(result, at) }
   }
@@ -123,6 +144,12 @@ fn arrange(plan: Plan, date: time.Date, mixes: Kept) -> Day {
       }
     }
 
+    invariant every done in 0..at {
+      if selection.is_left(plan, date, mixes, done) and not plan.offers[done].products.is_empty() {
+        is_kept(plan, date, needed, done)
+      }
+    }
+
     if not offer.runs_on(date) { continue }
     products = if plan.is_mix(at) and not mixes.has(at) { [] } else { products_for(plan, date, at) }
     if products.is_empty() {
@@ -131,6 +158,18 @@ fn arrange(plan: Plan, date: time.Date, mixes: Kept) -> Day {
       needed.push(Needed { offer: at, products })
     }
   }
+
+  proof more_offers_match(
+    plan,
+    at => selection.is_left(plan, date, mixes, at),
+    at => is_kept(plan, date, needed, at),
+  )
+  proof match_in_turn(
+    plan,
+    at => runs(plan, at, date),
+    at => selection.is_left(plan, date, mixes, at),
+    at => is_kept(plan, date, needed, at),
+  )
 
   kept = Set.of(needed.map(wanted => wanted.offer))
   dropped = unneeded.map(at => {
@@ -145,6 +184,10 @@ fn arrange(plan: Plan, date: time.Date, mixes: Kept) -> Day {
 
 // A mix-and-match keeps all its products. A discount keeps those for which it's the best.
 fn products_for(plan: Plan, date: time.Date, at: OfferIndex) -> List<Product> {
+  claim if plan.is_mix(at) {
+    every product in plan.offers[at].products { result.has(product) }
+  }
+
   claim every product, shelf in plan.shelf {
     if best_discount(plan, date, product, shelf) == at { result.has(product) }
   }
