@@ -260,14 +260,7 @@ fn joined(earlier: Picks, family: Picks, most_units: Int) -> Picks {
   claim is_no_worse(result, earlier) and has_all_pairs(result, earlier, family, most_units)
 
   var best = copy earlier
-  for units, pick in earlier {
-    invariant is_no_worse(best, earlier)
-    invariant every done, its in earlier {
-      if not _rest.has(done) { has_pairs(best, done, its, family, most_units) }
-    }
-
-    add_pairs(edit best, units, pick, family, most_units)
-  }
+  for units, pick in earlier { add_pairs(edit best, units, pick, family, most_units) }
 
   best
 }
@@ -276,7 +269,6 @@ fn add_pairs(edit best: Picks, units: Int, pick: Pick, family: Picks, most_units
   claim is_no_worse(best, old best) and has_pairs(best, units, pick, family, most_units)
 
   for more_units, more in family {
-    invariant is_no_worse(best, old best)
     invariant every done, its in family {
       if not _rest.has(done) and units + done <= most_units {
         scores(best, units + done, pick.score.units + its.score.units)

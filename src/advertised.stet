@@ -143,8 +143,6 @@ fn Step.advance(self, totals: Totals) -> Totals {
       if not _rest.has(done) { @tries_all_from(done, its_total, next) }
     }
 
-    invariant @invents_none(totals, next)
-
     @branch(edit next, filled, total)
   }
 
@@ -160,16 +158,10 @@ fn Step.branch(self, edit next: Totals, filled: Filled, total: Reais) {
   }
 
   if @can_finish(filled) { keep_lower(edit next, filled, total + @alone) }
-  prove @tries(filled, total, none, next)
-  prove @leads_by(filled, total, none, filled, total.units + @alone.units)
 
   for slot, offer in @mixes {
     invariant @tries(filled, total, none, next)
     invariant every done in 0..slot { @tries(filled, total, some(done), next) }
-    invariant is_no_worse(next, old next)
-    invariant every key, value in next {
-      (old next).get(key) == value or @leads_to(filled, total, key, value)
-    }
 
     if not @offers.has(offer.at) { continue }
     var joined = copy filled
@@ -177,7 +169,6 @@ fn Step.branch(self, edit next: Totals, filled: Filled, total: Reais) {
     prove joined == after(@mixes, filled, some(slot))
     if not @can_finish(joined) { continue }
     more = total + offer.mix.share(filled[slot], @shelf)
-    prove @leads_by(filled, total, some(slot), joined, more.units)
     keep_lower(edit next, joined, more)
   }
 }
@@ -187,8 +178,6 @@ fn Step.can_finish(self, filled: [Int]) -> Bool {
 
   var missing = 0
   for slot, offer in @mixes {
-    invariant missing == range_list(0, slot).sum(done => missing_at(@mixes, filled, done))
-
     if filled[slot] > 0 { missing += offer.mix.size - filled[slot] }
   }
 

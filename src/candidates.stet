@@ -127,7 +127,6 @@ pub fn shortlist(family: [Candidate], cutoff: Price) -> List<Product> {
       }
     }
 
-    prove replaces(candidate, candidate, cutoff)
     if best.any(kept => family[kept].can_replace(candidate, cutoff)) { continue }
     best.retain(kept => not candidate.can_replace(family[kept], cutoff))
     best.push(at)

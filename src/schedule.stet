@@ -143,7 +143,6 @@ fn Timeline.add(edit self, period: Period, values: [T]) {
   for turn, value in values {
     invariant every known, at in @latest { at < @entries.size and @entries[at].value == known }
     invariant every done in 0..turn { holds(@entries, values[done], period) }
-    invariant grows(old @entries, @entries)
 
     if @latest.get(value) is some(at) and @entries[at].period.last.plus_days(1) == period.first {
       @entries[at].period.last = period.last

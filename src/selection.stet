@@ -39,7 +39,9 @@ pub fn of(plan: Plan, date: time.Date) -> Kept {
     }
   }
 
+  // Nothing has been dropped yet.
   proof more_offers_match(plan, at => runs(plan, at, date), at => is_left(plan, date, kept, at))
+
   in_turn = mixes.sorted_by(((size, at)) => (size, -at)).map(((_, at)) => at)
   drop_beaten(plan, date, edit kept, in_turn)
   kept
@@ -51,8 +53,6 @@ fn drop_beaten(plan: Plan, date: time.Date, edit kept: Kept, in_turn: [OfferInde
   claim if succeeds { is_enough(plan, date, kept) }
 
   for at in in_turn {
-    invariant is_enough(plan, date, kept)
-
     if kept.has(at) and is_beaten(plan, date, kept, at) {
       spec before = kept
       kept.swap_remove(at)
@@ -86,12 +86,8 @@ pub fn eased(plan: Plan, date: time.Date, take kept: Kept, contested: [Product])
   // What can't be done for a product can't be done for another that has the same offers.
   var stuck = Set<List<OfferIndex>>()
   for product in contested {
-    invariant is_enough(plan, date, kept)
-
     offers = plan.offers_of(product)
     while not stuck.has(offers) and groups_for(plan, date, kept, product) > 1 {
-      invariant is_enough(plan, date, kept)
-
       search = Search { plan, date, fixed, start: kept, target: product }
       match search.relieve(kept, Set(), product) {
         some(better) => kept = better
@@ -163,8 +159,6 @@ fn swapped_out(plan: Plan, date: time.Date, kept: Kept, gone: Kept, at: OfferInd
 
   drop_beaten(plan, date, edit next, stand_ins)
   for back in stand_ins.filter(other => next.has(other)) {
-    invariant is_enough(plan, date, next)
-
     drop_beaten(plan, date, edit next, peers(plan, date, back))
   }
 

@@ -269,11 +269,7 @@ fn clashes(plan: Plan, needed: [Needed]) -> List<Clash> {
     invariant are_overlaps(needed, shared_by)
 
     for product in wanted.products {
-      invariant are_overlaps(needed, shared_by)
-
       for mix in mixes_of.get(product) else continue {
-        invariant are_overlaps(needed, shared_by)
-
         if mix < wanted.offer or not plan.is_mix(wanted.offer) {
           shared_by.get_or_insert((mix, wanted.offer), []).push(product)
         }

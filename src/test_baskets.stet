@@ -18,14 +18,12 @@ pub fn generate(plan: Plan) -> List<TestBasket> {
 
   var baskets = single_units(plan)
   for at, offer in plan.offers {
-    invariant every each in plan.offers { tries_units(baskets, each) }
     invariant every earlier in 0..at { tries_sets(baskets, plan.offers[earlier]) }
 
     baskets.append(ring_of_sets(plan, at))
   }
 
   tests = baskets.map(basket => TestBasket { basket, advertised: advertised.price(plan, basket) })
-  prove identical(tests.map(tested => tested.basket), baskets)
   tests
 }
 

@@ -1,9 +1,9 @@
 // Defines the advertised price, for proofs: the lowest total of any way to buy a basket's units
 // with the offers. None of this runs but `units_of`.
 
+import ./checkout { Line }
 import ./deals { Deal, Discount, Mix, Price, Product, Reais }
 import ./plan { OfferIndex, Plan }
-import ./checkout
 
 pub data Unit { product: Product, shelf: Price }
 pub data MixOffer { at: OfferIndex, mix: Mix }
@@ -15,7 +15,7 @@ pub type Use = full_price | discounted(OfferIndex, Discount) | in_set(MixOffer, 
 pub data Bought { unit: Unit, use: Use }
 
 // A basket's units, dearest first.
-pub fn units_of(lines: [checkout.Line]) -> List<Unit> {
+pub fn units_of(lines: [Line]) -> List<Unit> {
   claim every j in 0..result.size {
     every i in 0..j { result[i].shelf >= result[j].shelf }
   }
@@ -31,20 +31,8 @@ pub fn units_of(lines: [checkout.Line]) -> List<Unit> {
   var units = List<Unit>()
   sorted = lines.sorted_by(line => -line.shelf.units)
   for at, line in sorted {
-    invariant every j in 0..units.size {
-      every i in 0..j { units[i].shelf >= units[j].shelf }
-    }
-
-    invariant every unit in units {
-      every later in at..sorted.size { unit.shelf >= sorted[later].shelf }
-    }
-
     invariant every unit: Unit {
       units.count_of(unit) == sorted[..at].sum(line => units_like(line, unit))
-    }
-
-    invariant every unit in units {
-      any line in lines { line.product == unit.product }
     }
 
     units.grow_by(line.count, Unit { product: line.product, shelf: line.shelf })
@@ -53,7 +41,7 @@ pub fn units_of(lines: [checkout.Line]) -> List<Unit> {
   units
 }
 
-pub spec fn units_like(line: checkout.Line, unit: Unit) -> Int {
+pub spec fn units_like(line: Line, unit: Unit) -> Int {
   if line.product == unit.product and line.shelf == unit.shelf { line.count } else { 0 }
 }
 

@@ -113,8 +113,6 @@ proof fn one_more_line(lines: [Line], line: Line, cutoff: Price) {
   claim weight_of(spelled_out(lines + [line]), cutoff)
     == weight_of(spelled_out(lines), cutoff) + max(line.shelf.units, cutoff.units) * line.count
 
-  prove (lines + [line])[..lines.size] == lines
-
   weight_of_copies(unit_of(line), line.count, cutoff)
 }
 
@@ -134,18 +132,6 @@ proof fn covers_again(
   require is_within(round.plan, is_rival, units, round.cutoff, score), is_permutation(units, same)
   require best is some(pick) and pick.score.units >= score
   claim round.covers(is_rival, best, same)
-
-  permutation_sum(units, same, unit => max(unit.shelf.units, round.cutoff.units))
-  if best is some(kept) {
-    buy_again(
-      round.plan,
-      is_rival,
-      units,
-      weight_of(units, round.cutoff) + score,
-      same,
-      weight_of(same, round.cutoff) + kept.score.units,
-    )
-  }
 }
 
 proof fn pick_is_covered(
@@ -173,15 +159,6 @@ proof fn pick_is_covered(
 
   lines_are_stocked(round.plan, lines)
   buy_at_lowest(round.plan, is_rival, units, lowest)
-  permutation_sum(units, spelled_out(lines), unit => max(unit.shelf.units, round.cutoff.units))
-  covers_again(
-    round,
-    is_rival,
-    units,
-    lowest.units - weight_of(units, round.cutoff),
-    spelled_out(lines),
-    best,
-  )
 }
 
 proof fn lines_are_stocked(plan: Plan, lines: [Line]) {
@@ -194,14 +171,6 @@ proof fn still_covers(round: Round, is_rival: fn(OfferIndex) -> Bool, was: Pick?
   claim every units: List<Unit> {
     if round.covers(is_rival, was, units) { round.covers(is_rival, now, units) }
   }
-
-  if was is some(pick) {
-    prove every units: List<Unit> {
-      if round.covers(is_rival, was, units) { round.covers(is_rival, now, units) }
-    } by {
-      covers_again(round, is_rival, units, pick.score.units, units, now)
-    }
-  }
 }
 
 // A pick is so many units of one product, and the rest.
@@ -212,12 +181,6 @@ proof fn split_off(lines: [Line], line: Line, more: [Unit]) {
     spelled_out(lines) + more,
   )
   claim more.filter(unit => unit != unit_of(line)).size == more.size - line.count
-
-  prove (lines + [line])[..lines.size] == lines
-  prove every other: Unit {
-    more.filter(unit => unit != unit_of(line)).count_of(other)
-      == if other == unit_of(line) { 0 } else { more.count_of(other) }
-  }
 }
 
 proof fn all_of_first(
@@ -241,7 +204,6 @@ proof fn all_of_first(
       }
     } by {
       split_off(lines, line, more)
-      prove more.filter(unit => unit != unit_of(line)) == []
       covers_again(
         round,
         is_rival,
@@ -321,8 +283,6 @@ proof fn one_product_only(plan: Plan, first: Unit, others: [Product], units: Int
       more.count_of(first) >= units
     }
   }
-
-  first_is_there(plan, first, others)
 }
 
 proof fn nothing_picked(
@@ -333,12 +293,6 @@ proof fn nothing_picked(
 ) {
   require fewest_units >= 1
   claim round.has_picks(is_rival, [], best, fewest_units)
-
-  prove every part: List<Unit> {
-    if part.size >= 1 { not are_from(round.plan, part, []) }
-  } by {
-    prove part.has(part[0])
-  }
 }
 
 proof fn one_more_family(
@@ -438,10 +392,6 @@ proof fn round_shows_no_lead(
     score + allowance_of(round.mix, round.cutoff) <= 0
   claim has_no_lead(round.plan, round.mix, is_rival, products, round.cutoff)
 
-  prove every shortlist in shortlists {
-    every product in shortlist { all_of(shortlists).has(product) }
-  }
-
   shortlists_are_enough(
     round.plan,
     round.mix,
@@ -451,25 +401,6 @@ proof fn round_shows_no_lead(
     round.cutoff,
     score,
   )
-  prove every set: List<Unit> {
-    if is_set_of(round.plan, round.mix, products, set) {
-      can_buy(
-        round.plan,
-        is_rival,
-        set,
-        weight_of(set, round.cutoff) - allowance_of(round.mix, round.cutoff),
-      )
-    }
-  } by {
-    buy_again(
-      round.plan,
-      is_rival,
-      set,
-      weight_of(set, round.cutoff) + score,
-      set,
-      weight_of(set, round.cutoff) - allowance_of(round.mix, round.cutoff),
-    )
-  }
 }
 
 proof fn no_lead_at_any_cutoff(

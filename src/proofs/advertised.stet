@@ -228,15 +228,6 @@ proof fn one_more(step: Step, way: [Bought], bought: Bought, choice: Size?) {
       } else {
         step.adds(filled_by(step.mixes, way), choice)
       }
-
-  prove (way + [bought])[..way.size] == way
-  prove every offer in step.mixes {
-    units_in(way + [bought], offer) == units_in(way, offer) + Int(is_in(bought, offer))
-  }
-
-  if choice is some(slot) {
-    count_up(units_in(way, step.mixes[slot]), step.mixes[slot].mix.size)
-  }
 }
 
 // One unit fills one place at most, so a way that can be finished could be before it too.
@@ -269,7 +260,6 @@ proof fn at_the_start(
   claim has_only_ways(plan, units, may_use, mixes, totals, 0)
 
   prove filled_by(mixes, []) == none_filled
-  prove buys(plan, units[..0], may_use, []) and is_entry(mixes, [], none_filled, 0.00)
 }
 
 proof fn step_misses_no_way(
@@ -389,9 +379,6 @@ proof fn choice_has_way(
     } by {
       bought = Bought { unit: units[at], use }
       one_more(step, way, bought, choice)
-      prove (way + [bought])[..way.size] == way
-      prove buys(plan, units[..at + 1], may_use, way + [bought])
-        and is_entry(step.mixes, way + [bought], key, value)
     }
   }
 }
@@ -415,7 +402,6 @@ proof fn at_the_end(
   require totals.get(none_filled) == lowest
   claim is_lowest(plan, units, may_use, lowest)
 
-  prove units[..units.size] == units
   prove units_missing(mixes, none_filled) == 0
   prove every way: List<Bought> {
     if buys(plan, units, may_use, way) and has_whole_sets(way) { lowest.units <= cost(way) }
@@ -426,10 +412,8 @@ proof fn at_the_end(
     }
 
     prove filled_by(mixes, way) == none_filled
-    prove has_at_most(totals, none_filled, cost_in_order(way, mixes))
   }
 
-  prove has_way(plan, units, may_use, mixes, none_filled, lowest)
   prove every way: List<Bought> {
     if is_entry(mixes, way, none_filled, lowest) {
       has_whole_sets(way) and cost(way) == lowest.units
@@ -454,10 +438,7 @@ proof fn numbered_sets(mixes: [MixOffer], way: [Bought], offer: MixOffer, number
   claim if not mixes.has(offer) { units_in(way, offer) == 0 }
   decreases way.size
 
-  if way.size > 0 {
-    numbered_sets(mixes, way[..way.size - 1], offer, number)
-    count_up(units_in(way[..way.size - 1], offer), offer.mix.size)
-  }
+  if way.size > 0 { numbered_sets(mixes, way[..way.size - 1], offer, number) }
 }
 
 proof fn numbered_way_is_in_order(mixes: [MixOffer], way: [Bought]) {
@@ -477,13 +458,9 @@ proof fn numbered_way_has_whole_sets(mixes: [MixOffer], way: [Bought]) {
   require is_numbered(mixes, way), every units_in_set in filled_by(mixes, way) { units_in_set == 0 }
   claim has_whole_sets(way)
 
-  prove every offer in mixes { units_in(way, offer) % offer.mix.size == 0 }
   prove every bought in way {
     if bought.use is :in_set(offer, _) { users(way, bought.use) == offer.mix.size }
   } by {
-    if bought.use is :in_set(its, number) {
-      numbered_sets(mixes, way, its, number)
-      prove users(way, bought.use) > 0
-    }
+    if bought.use is :in_set(its, number) { numbered_sets(mixes, way, its, number) }
   }
 }

@@ -330,7 +330,5 @@ proof fn cost_of_part(set: [Bought], use: Use, offer: MixOffer) {
   if set.size > 0 {
     dearer = set[..set.size - 1]
     cost_of_part(dearer, use, offer)
-    prove users(dearer, use) == dearer.size
-    prove units_in(set) == units_in(dearer) + [set[set.size - 1].unit]
   }
 }

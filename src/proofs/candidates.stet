@@ -104,14 +104,9 @@ pub proof fn every_set_has_a_cutoff(
     set_price(mix, set) == weight_of(set, cutoff) - allowance_of(mix, cutoff)
   }
 
-  prove every unit in set {
-    any candidate in candidates { candidate.shelf == unit.shelf }
-  }
-
   if mix.charge is :pay_for(_) {
     some_cutoff_is_exact(mix, set)
   } else {
-    prove has_product(candidates, set[0].product) and prices.size == 1
     weight_bounds(set, prices[0])
   }
 }
@@ -197,8 +192,6 @@ proof fn swap_in_from(
       )
       prove swapped.with_item_at(at, candidate.unit()) == set
     }
-  } else {
-    prove are_from(plan, set, listed)
   }
 }
 
@@ -280,9 +273,6 @@ proof fn take_out(items: [Item], line: Int) {
   claim total_of(items.without(line)) + price_of(items[line]) == total_of(items)
 
   prove items == items[..line] + [items[line]] + items[line + 1..]
-  prove items.without(line) == items[..line] + items[line + 1..]
-  prove units_on(items) == units_on(items[..line]) + items[line].units + units_on(items[line + 1..])
-  prove units_on(items.without(line)) == units_on(items[..line]) + units_on(items[line + 1..])
 }
 
 proof fn swap_in_both(rest: [Unit], part: [Unit], place: Int, whole: [Unit], at: Int, unit: Unit) {

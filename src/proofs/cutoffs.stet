@@ -26,9 +26,6 @@ pub proof fn any_cutoff_is_enough(mix: Mix, units: [Unit], cutoff: Price) {
     prove weight_of(sorted, cutoff)
       == weight_of(sorted[..paid], cutoff) + weight_of(sorted[paid..], cutoff)
     weight_bounds(sorted[..paid], cutoff)
-    weight_bounds(sorted[paid..], cutoff)
-  } else {
-    weight_bounds(units, cutoff)
   }
 }
 
@@ -40,9 +37,6 @@ pub proof fn some_cutoff_is_exact(mix: Mix, units: [Unit]) {
 
   if mix.charge is :pay_for(paid) {
     sorted = dearest_first(units)
-    cutoff = sorted[paid].shelf
-    permutation_sum(sorted, units, unit => max(unit.shelf.units, cutoff.units))
-    prove units.has(sorted[paid])
     cutoff_of_sorted(sorted, paid)
   }
 }
@@ -58,9 +52,6 @@ pub proof fn cutoff_of_sorted(sorted: [Unit], paid: Int) {
       + (sorted.size - paid) * sorted[paid].shelf.units
 
   cutoff = sorted[paid].shelf
-  prove weight_of(sorted, cutoff)
-    == weight_of(sorted[..paid], cutoff) + weight_of(sorted[paid..], cutoff)
-  weight_bounds(sorted[..paid], cutoff)
   weight_bounds(sorted[paid..], cutoff)
 }
 
@@ -91,7 +82,6 @@ pub proof fn one_unit_changes_little(mix: Mix, units: [Unit], at: Int, other: Un
           + max(other.shelf.units - units[at].shelf.units, 0)
     } by {
       any_cutoff_is_enough(mix, units.with_item_at(at, other), unit.shelf)
-      sum_with(units, at, other, each => max(each.shelf.units, unit.shelf.units))
     }
   }
 }

@@ -33,15 +33,7 @@ pub proof fn in_order_is_no_dearer(way: [Bought], offers: [MixOffer]) {
   if offers.last() is some(offer) {
     others = offers[..offers.size - 1]
     in_order_is_no_dearer(way, others)
-    sets_are_whole_or_empty(way, offer)
-    prove others + [offer] == offers
-    if others.has(offer) {
-      repeat_changes_nothing(way, others, offer)
-    } else {
-      saving_covers_surplus(way, others, offer, 0)
-    }
-  } else {
-    no_offers_change_nothing(way, offers)
+    if not others.has(offer) { saving_covers_surplus(way, others, offer, 0) }
   }
 }
 
@@ -49,26 +41,7 @@ pub proof fn whole_sets_leave_none_over(way: [Bought], offer: MixOffer) {
   require has_whole_sets(way)
   claim units_in(way, offer) % offer.mix.size == 0
 
-  sets_are_whole_or_empty(way, offer)
   none_over_below(way, offer, set_numbers)
-  all_are_below(way, offer)
-}
-
-proof fn no_offers_change_nothing(way: [Bought], offers: [MixOffer]) {
-  require offers.size == 0
-  claim cost_in_order(way, offers) == cost(way)
-}
-
-proof fn repeat_changes_nothing(way: [Bought], others: [MixOffer], offer: MixOffer) {
-  require others.has(offer)
-  claim cost_in_order(way, others + [offer]) == cost_in_order(way, others)
-}
-
-proof fn sets_are_whole_or_empty(way: [Bought], offer: MixOffer) {
-  require has_whole_sets(way)
-  claim every number: Size {
-    users(way, :in_set(offer, number)) == 0 or users(way, :in_set(offer, number)) == offer.mix.size
-  }
 }
 
 // Both kinds of deal charge an amount for each of a set's first few units, and nothing for the
@@ -132,23 +105,21 @@ proof fn saving_covers_surplus(way: [Bought], others: [MixOffer], offer: MixOffe
   if way.last() is some(last) {
     dearer = way[..way.size - 1]
     latest = amount(offer.mix, last.unit.shelf)
-    prove has_no_overfull_set(dearer, offer)
     if is_in(last, offer) {
       saving_covers_surplus(dearer, others, offer, latest)
       one_more_unit(offer.mix, units_in(dearer, offer))
-      prove units_in(way, offer) == units_in(dearer, offer) + 1
       change = Int(users(dearer, last.use) < paid_places(offer.mix))
         - Int(units_in(dearer, offer) % offer.mix.size < paid_places(offer.mix))
+
+      // The surplus and the saving move together, by this unit's amount.
       prove surplus(way, offer) == surplus(dearer, offer) + change
       prove cost_in_order(way, others) - cost_in_order(way, others + [offer])
         == cost_in_order(dearer, others) - cost_in_order(dearer, others + [offer]) + change * latest
       surplus_below(way, offer, set_numbers)
       all_are_below(way, offer)
       prove surplus(way, offer) >= 0
-      mul_monotonic(floor, latest, surplus(way, offer))
     } else {
       saving_covers_surplus(dearer, others, offer, floor)
-      prove surplus(way, offer) == surplus(dearer, offer)
     }
   }
 }
@@ -157,8 +128,6 @@ proof fn one_more_unit(mix: Mix, units: Int) {
   require units >= 0
   claim paid_in_order(mix, units + 1)
     == paid_in_order(mix, units) + Int(units % mix.size < paid_places(mix))
-
-  count_up(units, mix.size)
 }
 
 pub proof fn count_up(units: Int, size: Int) {
@@ -173,14 +142,6 @@ pub proof fn count_up(units: Int, size: Int) {
 proof fn one_more_set(mix: Mix, units: Int, more: Int) {
   require units >= 0, 0 <= more <= mix.size
   claim paid_in_order(mix, units + more) <= paid_in_order(mix, units) + min(more, paid_places(mix))
-
-  if units % mix.size + more < mix.size {
-    prove (units + more) / mix.size == units / mix.size
-      and (units + more) % mix.size == units % mix.size + more
-  } else {
-    prove (units + more) / mix.size == units / mix.size + 1
-      and (units + more) % mix.size == units % mix.size + more - mix.size
-  }
 }
 
 proof fn all_are_below(way: [Bought], offer: MixOffer) {
@@ -211,8 +172,6 @@ proof fn surplus_below(way: [Bought], offer: MixOffer, limit: Int) {
       units_below(way, offer, limit - 1),
       users(way, :in_set(offer, limit - 1)),
     )
-  } else {
-    prove units_below(way, offer, limit) == 0
   }
 }
 
@@ -228,7 +187,5 @@ proof fn none_over_below(way: [Bought], offer: MixOffer, limit: Int) {
   if limit > 0 {
     none_over_below(way, offer, limit - 1)
     next_number(way, offer, limit - 1)
-  } else {
-    prove units_below(way, offer, limit) == 0
   }
 }

@@ -94,7 +94,6 @@ proof fn every_day_keeps_mixes(
           are_matched(plan, at => runs(plan, at, day), at => is_written(plan, groups, day, at))
         }
       } by {
-        more_offers_match(plan, at => runs(plan, at, day), at => runs(plan, at, period.first))
         match_in_turn(
           plan,
           at => runs(plan, at, day),
@@ -113,8 +112,6 @@ proof fn every_day_keeps_mixes(
           at => is_written(plan, groups, day, at),
         )
       }
-    } else {
-      more_offers_match(plan, at => runs(plan, at, day), at => is_written(plan, groups, day, at))
     }
   }
 }
