@@ -207,6 +207,12 @@ fn checked_day(plan: Plan) -> Day {
 
   expect baskets.map(each => model_price(groups, each)) == prices
 
+  // Somebody would pay more without any one of the groups.
+  for left_out in groups {
+    others = groups.filter(group => group.id != left_out.id)
+    expect any at, each in baskets { model_price(others, each) > prices[at] }
+  }
+
   // Each two groups that share products are reported once, with just those products.
   var overlaps = List<(Int, Int, List<Product>)>()
   for at, one in groups {

@@ -13,6 +13,7 @@ pub data TestBasket { basket: Basket, advertised: Reais }
 // mix-and-match it's also bought with the next product, which links them all in a ring.
 pub fn generate(plan: Plan) -> List<TestBasket> {
   claim every tested in result { tested.advertised == advertised.price(plan, tested.basket) }
+  claim every tested in result { has_shelf_prices(plan, tested.basket) }
   claim every offer in plan.offers { tries_units(result.map(tested => tested.basket), offer) }
   claim every offer in plan.offers { tries_sets(result.map(tested => tested.basket), offer) }
 
@@ -25,6 +26,10 @@ pub fn generate(plan: Plan) -> List<TestBasket> {
 
   tests = baskets.map(basket => TestBasket { basket, advertised: advertised.price(plan, basket) })
   tests
+}
+
+spec fn has_shelf_prices(plan: Plan, basket: Basket) -> Bool {
+  every line in basket.lines { plan.shelf.get(line.product) == line.shelf }
 }
 
 // The offer's first or last day, or the one just outside either.
@@ -80,6 +85,7 @@ spec fn has_set(
 }
 
 fn single_units(plan: Plan) -> List<Basket> {
+  claim every basket in result { has_shelf_prices(plan, basket) }
   claim every offer in plan.offers { tries_units(result, offer) }
 
   var baskets = List<Basket>()
@@ -106,6 +112,7 @@ fn single_units(plan: Plan) -> List<Basket> {
 }
 
 fn units_of(plan: Plan, product: Product) -> List<Basket> {
+  claim every basket in result { has_shelf_prices(plan, basket) }
   claim every offer in plan.offers {
     every day: time.Date {
       if offer.products.has(product) and is_edge(offer, day) { has_unit(result, day, product) }
@@ -116,6 +123,7 @@ fn units_of(plan: Plan, product: Product) -> List<Basket> {
 }
 
 fn ring_of_sets(plan: Plan, index: OfferIndex) -> List<Basket> {
+  claim every basket in result { has_shelf_prices(plan, basket) }
   claim tries_sets(result, plan.offers[index])
 
   offer = plan.offers[index]
@@ -152,6 +160,7 @@ fn sets(
   product: Product,
   partner: Product,
 ) -> List<Basket> {
+  claim every basket in result { has_shelf_prices(plan, basket) }
   claim every day in days { has_set(result, day, size, product, partner) }
 
   var baskets = List<Basket>()
