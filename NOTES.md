@@ -30,8 +30,8 @@ SPEC.md is a short brief. Each of these is decided for now, and the owner may wa
 - A group is always one of head office's offers. Offers are never merged, even if their deals match.
 - A discount on single units is split by product, and each product gets its best one.
 - An offer is also dropped if several others beat it together, or if it saves nothing.
-- Of two equal offers the earlier row is kept, unless keeping the later one avoids a conflict. If that
-  would only trade one conflict for another, the earlier row's is reported.
+- Of two equal offers the earlier row is kept, unless keeping the later one avoids a conflict. If
+  that would only trade one conflict for another, the earlier row's is reported.
 - A large set whose rivals also overlap each other can take too long to judge, as with 12 for 10 and
   5 for R$ 16,00 on all beer, and 3 for 2 on each of ten brands. After 100,000 tries the store is
   held, and the summary names the offer. That store then has no rows in the reports.
