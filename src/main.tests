@@ -94,6 +94,16 @@ test "each of a store's baskets is rung up, wherever its row is" with scenarios 
   })
 }
 
+test "a second file of baskets can't take the place of the first" with scenarios {
+  with_tool(() => {
+    write_file("leaflet", "store;date;items;advertised\n1;1/3/2027;3x11;11,99")
+    write_file("site", "store;date;items;advertised\n1;1/3/2027;3x11;12,00")
+    result = run_command("write prices juice out --baskets leaflet --baskets site")
+    expect read_file("out/store-0001.prm") is none
+    expect result.exit_code == 2 and result.stderr.contains("--baskets was given twice")
+  })
+}
+
 test "bad input writes nothing" with scenarios {
   with_tool(() => {
     expect run_command("write prices x out")
@@ -147,5 +157,15 @@ test "a basket is rung up against a released file" with scenarios {
     expect price(1, "7/13/2027", "3x12") == refused("--date: expected a date such as 31/03/2027")
     expect price(1, "7/3/2027", "3x13") == refused("store 1 has no price for 13")
     expect price(1, "7/3/2027", "3x").exit_code == 2
+  })
+}
+
+test "a basket isn't priced from just the last of a repeated option" with scenarios {
+  (option, value) = each(("--items", "11"), ("--date", "8/3/2027"), ("--store", "1"))
+  with_tool(() => {
+    _ = run_command("write prices juice out")
+    result = price(1, "7/3/2027", "2x12 {option} {value}")
+    expect result.stdout == ""
+    expect result.exit_code == 2 and result.stderr.contains("{option} was given twice")
   })
 }
