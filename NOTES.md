@@ -38,6 +38,7 @@ SPEC.md is a short brief. Each of these is decided for now, and the owner may wa
 - A product that a store doesn't sell is left out of that store's groups. One that no store sells is
   a mistake in the input, as is an unknown store, or a repeated offer number or price.
 - One mistake in the input stops the whole run, and nothing is written.
+- An option that's given twice is refused, so all of head office's baskets go in one file.
 - Shelf prices are taken to hold for all of the plan's dates, so write the files again if they change.
 - Every store in the price list is handled. One with no offers gets a file with no groups.
 - Today's date plays no part, so offers that have ended are written and checked like any others.

@@ -169,7 +169,7 @@ fn run(command: Command) -> u8 {
 }
 
 fn main() -> u8 {
-  options = cli.read<Options>("promo") catch e { return cli.report(e) }
+  options = cli.read<Options>("promo", reject_repeats: true) catch e { return cli.report(e) }
   run(options.command) catch failure {
     match failure {
       :bad_input(message) => io.report(2, "promo: {system.unquoted_line(message)}")
