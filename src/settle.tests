@@ -80,6 +80,20 @@ test "of two equal offers, the one that would clash is dropped" {
   expect result.needed.map(needed => needed.products) == [[grape], [lime]]
 }
 
+// Twelve beers of nine brands always have two pairs, so the brands' offers beat both of the others.
+test "two large offers that are both beaten are dropped, whichever comes first" {
+  beers = List.filled_by(36, at => Product.of(orange + at) else panic("fits"))
+  prices = List.filled_by(36, at => Price.of(Reais.units(300 + at * 37 % 200)) else panic("fits"))
+  large: List<Offer> = [offer(1, pay_for(12, 10), beers), offer(2, pay_for(12, 11), beers)]
+  var offers = each(large, large.reversed())
+  for brand in 0..9 {
+    offers.push(offer(3 + brand, pay_for(2, 1), beers[4 * brand..4 * brand + 4]))
+  }
+
+  result = day(juice_plan(offers, prices), march(1))
+  expect result.dropped.map(dropped => dropped.offer) == [0, 1] and result.clashes == []
+}
+
 // Whether the checkout is always right with just these mix-and-match offers, each of them whole,
 // and with the discounts on all other products.
 fn is_workable(plan: Plan, mixes: [Offer]) -> Bool {
