@@ -1,4 +1,5 @@
-import ./deals { Price }
+import random
+import ./deals { Price, SetSize }
 import ./model {
   all_baskets, crowded_plan, largest_crowded_set, largest_set, model_price, random_plan,
 }
@@ -92,6 +93,35 @@ test "two large offers that are both beaten are dropped, whichever comes first" 
 
   result = day(juice_plan(offers, prices), march(1))
   expect result.dropped.map(dropped => dropped.offer) == [0, 1] and result.clashes == []
+}
+
+// The model can't judge large sets, so these plans are built from their answer. Each brand has a
+// small offer. A large set can leave only so many units of each brand outside the small sets, so an
+// offer that gives no more units away than the rest would earn is always beaten.
+test "a fair plan is settled, however its beaten large offers overlap" (seed: u64) {
+  var rng = random.new(seed), prices = List<Price>(), beers = List<Product>()
+  (brands, small) = if rng.below(2) == 0 { (6 + rng.below(4), 2) } else { (4, 3) }
+  for at in 0..4 * brands {
+    beers.push(orange + at)
+    prices.push(Reais.units(300 + rng.below(200)))
+  }
+
+  var offers = List<Offer>()
+  for brand in 0..brands {
+    offers.push(offer(1 + brand, pay_for(small, small - 1), beers[4 * brand..4 * brand + 4]))
+  }
+
+  for id in brands + 1..=brands + 2 + rng.below(3) {
+    size: SetSize = [12, 12, 15][rng.below(3)]
+    free = 1 + rng.below((size - brands * (small - 1)).ceil_div(small))
+    offers.push(offer(id, pay_for(size, size - free), beers.filter(_ => rng.below(4) > 0)))
+  }
+
+  rng.shuffle(edit offers)
+  result = day(juice_plan(offers, prices), march(1))
+  expect result.clashes == []
+  expect result.needed.map(needed => Int(offers[needed.offer].id)).sorted()
+    == List.filled_by(brands, brand => 1 + brand)
 }
 
 // Whether the checkout is always right with just these mix-and-match offers, each of them whole,
