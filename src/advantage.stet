@@ -57,7 +57,25 @@ pub fn find(plan: Plan, at: OfferIndex, mix: Mix, is_rival: fn(OfferIndex) -> Bo
     }
   }
 
-  mixed_set(plan, at, mix, is_rival)
+  // A rival with as large a set may be beaten too, and until it's dropped it joins families that
+  // could be searched apart. So the smaller ones are tried without it.
+  lines = mixed_set(plan, at, mix, other => is_smaller(plan, other, mix) and is_rival(other)) else {
+    proof more_rivals_match(
+      plan,
+      at,
+      mix,
+      other => is_smaller(plan, other, mix) and is_rival(other),
+      is_rival,
+    )
+    return none
+  }
+
+  if is_cheaper(plan, mix, lines, is_rival) { lines } else { mixed_set(plan, at, mix, is_rival) }
+}
+
+// Whether an offer is a discount, or has a smaller set than this.
+fn is_smaller(plan: Plan, at: OfferIndex, than: Mix) -> Bool {
+  if plan.offers[at].deal is :mix(mix) { mix.size < than.size } else { true }
 }
 
 // The rivals can sell any one set of the offer's products for no more than the offer would.
