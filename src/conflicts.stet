@@ -14,6 +14,9 @@ pub data Sample { offer: OfferIndex, lines: List<Line>, advertised: Reais, witho
 pub data Conflict { shared: List<Product>, first: Sample, second: Sample }
 
 pub fn explain(plan: Plan, day: Day) -> List<Conflict> {
+  // A search can take seconds, so an offer gets one at most, however many conflicts it has.
+  claim before advantage.find(_, offer, _, _) { advantage.find(at: offer) never returned _ }
+
   kept = Set.of(day.needed.map(needed => needed.offer))
   day.clashes.map(clash => Conflict {
     shared: clash.shared,
