@@ -18,14 +18,30 @@ pub fn explain(plan: Plan, day: Day) -> List<Conflict> {
   claim before advantage.find(_, offer, _, _) { advantage.find(at: offer) never returned _ }
 
   kept = Set.of(day.needed.map(needed => needed.offer))
-  day.clashes.map(clash => Conflict {
-    shared: clash.shared,
-    first: sample(plan, kept, clash.first, clash.shared[0]),
-    second: sample(plan, kept, clash.second, clash.shared[0]),
-  })
+  var searched: Searched = Map(), conflicts = List<Conflict>()
+  for clash in day.clashes {
+    invariant every offer: OfferIndex {
+      if advantage.find(at: offer) returned _ { searched.has(offer) }
+    }
+
+    first = sample(plan, kept, clash.first, clash.shared[0], edit searched)
+    second = sample(plan, kept, clash.second, clash.shared[0], edit searched)
+    conflicts.push(Conflict { shared: clash.shared, first, second })
+  }
+
+  conflicts
 }
 
-fn sample(plan: Plan, kept: Set<OfferIndex>, offer: OfferIndex, shared: Product) -> Sample {
+// The set that was found for each offer that needed a search.
+type Searched = Map<OfferIndex, List<Line>>
+
+fn sample(
+  plan: Plan,
+  kept: Set<OfferIndex>,
+  offer: OfferIndex,
+  shared: Product,
+  edit searched: Searched,
+) -> Sample {
   :mix(mix) = plan.offers[offer].deal else {
     // One unit in a mix-and-match group rings up at its shelf price.
     return Sample {
@@ -36,7 +52,7 @@ fn sample(plan: Plan, kept: Set<OfferIndex>, offer: OfferIndex, shared: Product)
     }
   }
 
-  lines = telling_set(plan, offer, mix, shared, at => at != offer and kept.has(at))
+  lines = telling_set(plan, offer, mix, shared, at => at != offer and kept.has(at), edit searched)
   Sample {
     offer,
     advertised: lowest_total(plan, lines, at => kept.has(at)),
@@ -52,6 +68,7 @@ fn telling_set(
   mix: Mix,
   shared: Product,
   is_rival: fn(OfferIndex) -> Bool,
+  edit searched: Searched,
 ) -> List<Line> {
   for other in plan.offers[offer].products {
     if other == shared { continue }
@@ -59,5 +76,9 @@ fn telling_set(
     if advantage.is_cheaper(plan, mix, lines, is_rival) { return lines }
   }
 
-  advantage.find(plan, offer, mix, is_rival) else panic("an offer is kept only if a set needs it")
+  if searched.get(offer) is some(lines) { return lines }
+  lines =
+    advantage.find(plan, offer, mix, is_rival) else panic("an offer is kept only if a set needs it")
+  searched[offer] = lines
+  lines
 }
