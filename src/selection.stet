@@ -13,6 +13,10 @@ import ./receipts { Item, are_matched, can_buy, is_item, price_of }
 
 pub type Kept = Set<OfferIndex>
 
+// Where many equal offers overlap, the choices among them grow exponentially. A search for one that
+// avoids a clash gives up after this many swaps, which takes some seconds, and never guesses.
+const most_swaps = 50_000
+
 // Whatever the day's offers let a customer buy, its discounts and the kept offers do for no more.
 pub spec fn is_enough(plan: Plan, date: time.Date, kept: Kept) -> Bool {
   are_matched(plan, at => runs(plan, at, date), at => is_left(plan, date, kept, at))
@@ -114,6 +118,9 @@ type Search {
 fn Search.relieve(self, kept: Kept, gone: Kept, crowded: Product) -> Kept? {
   proved require is_enough(@plan, @date, kept)
   claim if succeeds and result is some(found) { is_enough(@plan, @date, found) }
+
+  // One store can't hold up the whole run.
+  claim swapped_out.calls.size <= most_swaps
 
   for at in @plan.offers_of(crowded) {
     if not kept.has(at) or @fixed.has(at) { continue }
