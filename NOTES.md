@@ -35,6 +35,8 @@ SPEC.md is a short brief. Each of these is decided for now, and the owner may wa
 - A large set whose rivals also overlap each other can take too long to judge, as with 12 for 10 and
   5 for R$ 16,00 on all beer, and 3 for 2 on each of ten brands. After 100,000 tries the store is
   held, and the summary names the offer. That store then has no rows in the reports.
+- A store is held in the same way if 5,000 swaps among equal offers don't show whether a conflict can
+  be avoided. That takes dozens of offers on the same few products.
 - A product that a store doesn't sell is left out of that store's groups. One that no store sells is
   a mistake in the input, as is an unknown store, or a repeated offer number or price.
 - One mistake in the input stops the whole run, and nothing is written.

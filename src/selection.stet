@@ -4,7 +4,7 @@
 part proofs/selection
 
 import time
-import ./advantage { matches_every_set }
+import ./advantage { TooTangled, matches_every_set }
 import ./advertised { price_alone, runs }
 import ./deals { Product, SetSize }
 import ./plan { OfferIndex, Plan }
@@ -15,7 +15,8 @@ pub type Kept = Set<OfferIndex>
 
 // Where many equal offers overlap, the choices among them grow exponentially. A search for one that
 // avoids a clash gives up after this many swaps, which takes some seconds, and never guesses.
-const most_swaps = 50_000
+const most_swaps = 5_000
+type Swaps = Int where 0 <= it <= most_swaps
 
 // Whatever the day's offers let a customer buy, its discounts and the kept offers do for no more.
 pub spec fn is_enough(plan: Plan, date: time.Date, kept: Kept) -> Bool {
@@ -93,7 +94,8 @@ pub fn eased(plan: Plan, date: time.Date, take kept: Kept, contested: [Product])
     offers = plan.offers_of(product)
     while not stuck.has(offers) and groups_for(plan, date, kept, product) > 1 {
       search = Search { plan, date, fixed, start: kept, target: product }
-      match search.relieve(kept, Set(), product) {
+      var swaps: Swaps = 0
+      match search.relieve(kept, Set(), [], product, edit swaps) {
         some(better) => kept = better
         none => stuck.add(offers)
       }
@@ -114,19 +116,32 @@ type Search {
 }
 
 // Any answer has to do without one of the crowded product's offers, so this tries each in turn. The
-// ones that are `gone` may not come back.
-fn Search.relieve(self, kept: Kept, gone: Kept, crowded: Product) -> Kept? {
+// ones that are `gone` may not come back. Doing without the `tried` ones has led to no answer.
+fn Search.relieve(
+  self,
+  kept: Kept,
+  gone: Kept,
+  tried: [OfferIndex],
+  crowded: Product,
+  edit swaps: Swaps,
+) -> Kept? {
   proved require is_enough(@plan, @date, kept)
   claim if succeeds and result is some(found) { is_enough(@plan, @date, found) }
 
-  // One store can't hold up the whole run.
-  claim swapped_out.calls.size <= most_swaps
+  // Every swap is counted towards the limit, so one store can't hold up the whole run.
+  claim old swaps + swapped_out.calls.size == swaps
 
-  for at in @plan.offers_of(crowded) {
-    if not kept.has(at) or @fixed.has(at) { continue }
+  choices =
+    @plan.offers_of(crowded).filter(at => kept.has(at) and not @fixed.has(at) and not tried.has(at))
+  for turn, at in choices {
+    invariant old swaps + swapped_out.calls.size == swaps
+
+    swaps = Swaps.of(swaps + 1) else fail TooTangled { offer: at }
     next = swapped_out(@plan, @date, kept, gone, at) else continue
     still_crowded = @crowded_product(next) else return next
-    if @relieve(next, Set.of(gone.keys() + [at]), still_crowded) is some(found) { return found }
+    found =
+      @relieve(next, Set.of(gone.keys() + [at]), tried + choices[..turn], still_crowded, edit swaps)
+    if found is not none { return found }
   }
 
   none
