@@ -66,6 +66,16 @@ test "a mistake in the prices is reported with its line" {
   expect price_mistake(price_list + "\n7;13;x").starts_with("5: ")
 }
 
+test "an unclosed quote isn't blamed on the heading row" {
+  expect price_mistake(price_list.replace("Suco de uva", "\"Suco de uva")).starts_with("3: ")
+}
+
+test "commas in another column's heading don't hide the semicolons" {
+  heading = "store;date;items;advertised;onde (folheto, site, app, TV, rádio, loja)"
+  known = prices(price_list)
+  expect baskets("{heading}\n7;02/03/2027;11;6,00;site", known).get(7)?.size == 1
+}
+
 test "a mistake in an offer is reported with its line" {
   good = "1;x;3 for 2;11;7;1/3/2027;7/3/2027\n"
   expect offer_mistake(good) == "accepted"
