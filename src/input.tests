@@ -76,6 +76,30 @@ test "commas in another column's heading don't hide the semicolons" {
   expect baskets("{heading}\n7;02/03/2027;11;6,00;site", known).get(7)?.size == 1
 }
 
+table Mark  | text: Str {
+  semicolon | ";"
+  comma     | ","
+  tab       | "\t"
+  bar       | "|"
+  quote     | "\""
+  new_line  | "\n"
+  word      | "a"
+}
+
+fn written(marks: [Mark]) -> Text { marks.map(mark => mark.text).join("") }
+
+test "a heading row that has the columns is accepted, whatever else is in the table" (
+  other: List<Mark>,
+  rows: List<Mark>,
+) {
+  separator = each(Mark.semicolon, Mark.comma, Mark.tab, Mark.bar)
+  extra = written(other.filter(mark => mark != separator and mark is not :quote | :new_line))
+  heading = ["store", "product", "name", "price", extra].join(separator.text)
+  expect price_mistake("{heading}\n{["7", "11", "x", "6.00", ""].join(separator.text)}")
+    == "accepted"
+  expect not price_mistake("{heading}\n{written(rows)}").starts_with("1: ")
+}
+
 test "a mistake in an offer is reported with its line" {
   good = "1;x;3 for 2;11;7;1/3/2027;7/3/2027\n"
   expect offer_mistake(good) == "accepted"
