@@ -60,6 +60,7 @@ fn basket_mistake(rows: Str) -> Text {
 test "a mistake in the prices is reported with its line" {
   expect price_mistake("") == "1: there's no column named store"
   expect price_mistake("store;product;name") == "1: there's no column named price"
+  expect price_mistake(`"loja","produto"`) == "1: there's no column named store"
   expect price_mistake(price_list + "\n7;11;x;1,00") == "5: store 7 already has a price for 11"
   expect price_mistake(price_list + "\n7;13;x;1.500")
     == "5: price: expected a price from 0,01 to 999999,99, but got \"1.500\""

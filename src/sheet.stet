@@ -8,8 +8,8 @@ pub type Row { reader: read csv.Reader }
 
 // The columns may be in any order, among others. Cells may be separated by semicolons or commas.
 pub fn each_row(text: Str, columns: [Text], visit: fn(Row) fails Mistake) {
-  var reader = csv.named_reader(text, csv.guess_separator(text)) catch e { fail malformed(e) }
-  reader.rename_columns(name => name.trim().lower_ascii()) catch e { fail malformed(e) }
+  var reader = csv.named_reader(text, separator_in(text, columns)) catch e { fail malformed(e) }
+  reader.rename_columns(column_name) catch e { fail malformed(e) }
   for column in columns {
     if not reader.names.has(column) {
       fail Mistake { line: 1, message: "there's no column named {column}" }
@@ -23,6 +23,19 @@ pub fn each_row(text: Str, columns: [Text], visit: fn(Row) fails Mistake) {
     // A spreadsheet writes an empty row as just its separators.
     if not reader.row.all(cell => cell.is_blank()) { visit(Row { reader }) }
   }
+}
+
+fn column_name(heading: Str) -> Text { heading.trim().lower_ascii() }
+
+// The separator that finds the most of these columns. Only the heading row decides, so that a
+// mistake further down is reported where it is.
+fn separator_in(text: Str, columns: [Text]) -> csv.Separator {
+  separators: [csv.Separator] = [';', ',', '\t', '|']
+  separators.max_by(separator => {
+    var reader = csv.reader(text, separator)
+    _ = reader.next() catch _ { return -1 }
+    reader.row.count(heading => columns.has(column_name(heading)))
+  }) else panic("there are separators")
 }
 
 fn malformed(error: csv.ParseError) -> Mistake {
