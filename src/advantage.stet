@@ -75,7 +75,11 @@ pub fn find(plan: Plan, at: OfferIndex, mix: Mix, is_rival: fn(OfferIndex) -> Bo
 
 // Whether an offer is a discount, or has a smaller set than this.
 fn is_smaller(plan: Plan, at: OfferIndex, than: Mix) -> Bool {
-  if plan.offers[at].deal is :mix(mix) { mix.size < than.size } else { true }
+  match plan.offers.get(at)?.deal {
+    some(:mix(mix)) => mix.size < than.size
+    some(:discount(_)) => true
+    none => false
+  }
 }
 
 // The rivals can sell any one set of the offer's products for no more than the offer would.
