@@ -21,7 +21,7 @@ import ./receipts { can_buy, is_stocked, set_price }
 import ./ways { Unit, is_lowest, units_like, units_of }
 
 // Where a large set's rivals also overlap each other, the search is exponential. It then gives up
-// after this many picks of three or more products, which takes some seconds, and never guesses.
+// after this many picks of three or more products, and never guesses.
 const most_tangled_picks = 100_000
 
 pub data TooTangled { offer: OfferIndex }
