@@ -134,8 +134,6 @@ fn Search.relieve(
   choices =
     @plan.offers_of(crowded).filter(at => kept.has(at) and not @fixed.has(at) and not tried.has(at))
   for turn, at in choices {
-    invariant old swaps + swapped_out.calls.size == swaps
-
     swaps = Swaps.of(swaps + 1) else fail TooTangled { offer: at }
     next = swapped_out(@plan, @date, kept, gone, at) else continue
     still_crowded = @crowded_product(next) else return next

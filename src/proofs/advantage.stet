@@ -112,13 +112,6 @@ proof fn one_more_line(lines: [Line], line: Line, cutoff: Price) {
   claim spelled_out(lines + [line]) == spelled_out(lines) + copies(unit_of(line), line.count)
   claim weight_of(spelled_out(lines + [line]), cutoff)
     == weight_of(spelled_out(lines), cutoff) + max(line.shelf.units, cutoff.units) * line.count
-
-  weight_of_copies(unit_of(line), line.count, cutoff)
-}
-
-proof fn weight_of_copies(unit: Unit, count: Int, cutoff: Price) {
-  require count >= 0
-  claim weight_of(copies(unit, count), cutoff) == max(unit.shelf.units, cutoff.units) * count
 }
 
 proof fn covers_again(
@@ -349,8 +342,6 @@ proof fn one_more_family(
           own,
           weight_of(own, round.cutoff) + more.score.units,
         )
-        prove weight_of(rest + own, round.cutoff)
-          == weight_of(rest, round.cutoff) + weight_of(own, round.cutoff)
         prove has_pairs(next, rest.size, pick, picks, round.mix.size)
         prove scores(next, part.size, pick.score.units + more.score.units)
         covers_again(

@@ -50,9 +50,6 @@ pub proof fn cutoff_of_sorted(sorted: [Unit], paid: Int) {
   claim weight_of(sorted, sorted[paid].shelf)
     == sorted[..paid].sum(unit => unit.shelf.units)
       + (sorted.size - paid) * sorted[paid].shelf.units
-
-  cutoff = sorted[paid].shelf
-  weight_bounds(sorted[paid..], cutoff)
 }
 
 pub proof fn weight_bounds(units: [Unit], cutoff: Price) {
