@@ -1,25 +1,7 @@
 # Notes
 
 ## Open questions
-SPEC.md is a short brief. Each of these is decided for now, and the owner may want it otherwise.
-
-1. **Do overlapping offers stack?** No. Each unit takes part in one offer at most, and the
-   advertised price of a basket is the lowest total that the day's offers allow.
-2. **What is the checkout's format?** None was given, so c/promo.h defines one. It has to be matched
-   to the real checkouts before a file is sent to them. It has no checksum, so one changed digit can
-   turn 15% off into 95% off and still be accepted.
-3. **What does a conflict hold back?** The whole file of that store, for all dates. Other stores are
-   released. Nothing picks a winner, since either choice would overcharge somebody.
-4. **May a product leave a mix-and-match group if that changes no price?** No. "Never split" is taken
-   literally, so that overlap is a conflict too.
-5. **Who gets a fraction of a centavo?** The customer. A percentage is taken off each unit, and the
-   unit's price is rounded down.
-6. **Should a store that's too tangled to judge still get sample baskets?** It gets none, although
-   it nearly always has a conflict that's quick to show. Listing just those would help head office,
-   but the list would be incomplete and might include avoidable ones.
-7. **How is a table known to be complete?** It isn't. One that's cut off after a row, or inside its
-   last price, is taken as it stands, and one with only headings is an empty plan. A closing row with
-   a count would catch that, if head office can export one.
+None.
 
 ## Rules that must always hold
 1. No product belongs to two groups in one store on one day.
@@ -34,6 +16,16 @@ SPEC.md is a short brief. Each of these is decided for now, and the owner may wa
 7. The output folder is complete or absent, and never mixes the files of two runs.
 
 ## Other rules
+- Overlapping offers don't stack. Each unit takes part in one offer at most.
+- c/promo.h defines the checkout's format, and has to be matched to the real checkouts before a file
+  is sent to them. The format belongs to the checkouts, so it gets no checksum, although one changed
+  digit can turn 15% off into 95% off.
+- A conflict holds back the whole file of its store, for all dates. Other stores are released.
+  Nothing picks a winner, since either choice would overcharge somebody.
+- A product may not leave a mix-and-match group even if that changes no price, so that overlap is a
+  conflict too.
+- A fraction of a centavo goes to the customer. A percentage is taken off each unit, and the unit's
+  price is rounded down.
 - A group is always one of head office's offers. Offers are never merged, even if their deals match.
 - A discount on single units is split by product, and each product gets its best one.
 - An offer is also dropped if several others beat it together, or if it saves nothing.
@@ -42,7 +34,7 @@ SPEC.md is a short brief. Each of these is decided for now, and the owner may wa
 - A large set whose rivals also overlap each other can take too long to judge, as with 12 for 10 and
   5 for R$ 16,00 on all beer, and 3 for 2 on each of ten brands. After 100,000 tries of three or more
   products the store is held, and the summary names the offer. That store then has no rows in the
-  reports. With sets of 24 among 150 products, getting that far takes over a minute.
+  reports.
 - A store is held in the same way if 5,000 swaps among equal offers don't show whether a conflict can
   be avoided. That takes dozens of offers on the same few products.
 - A product that a store doesn't sell is left out of that store's groups. One that no store sells is
