@@ -4,7 +4,7 @@
 import random
 import time
 import ./checkout { Basket, Line }
-import ./deals { Deal, Price, Product, Reais }
+import ./deals { Deal, OfferId, Price, Product, Reais }
 import ./plan { Offer, Plan }
 import ./samples { bundle, juice_plan, offer, orange, pay_for, percent_off, special }
 
@@ -98,6 +98,42 @@ pub fn all_baskets(plan: Plan, day: time.Date, most_units: Int) -> List<Basket> 
   }
 
   baskets
+}
+
+// Each two offers that are plainly needed for the same products on a day, with those products. A
+// pair is listed both ways round.
+pub fn plain_overlaps(plan: Plan, day: time.Date) -> List<(OfferId, OfferId, List<Product>)> {
+  running = plan.offers.filter(each => each.first <= day and day <= each.last)
+  wanted = running.map(each => plainly_needed_for(plan, running, each))
+  var overlaps = List<(OfferId, OfferId, List<Product>)>()
+  for at, one in running {
+    for other_at, other in running {
+      shared = wanted[at].filter(product => wanted[other_at].has(product)).sorted()
+      if at != other_at and not shared.is_empty() { overlaps.push((one.id, other.id, shared)) }
+    }
+  }
+
+  overlaps
+}
+
+fn plainly_needed_for(plan: Plan, running: [Offer], judged: Offer) -> List<Product> {
+  products = judged.products.keys()
+  if judged.deal is :mix(mix) {
+    others = running.filter(each => each.id != judged.id)
+    is_needed = products.any(product => {
+      set = List.filled(mix.size, Unit { product, centavos: plan.price_of(product).units })
+      cheapest(running, set) < cheapest(others, set)
+    })
+
+    return if is_needed { products } else { [] }
+  }
+
+  products.filter(product => {
+    unit = Unit { product, centavos: plan.price_of(product).units }
+    lowest = cheapest(running, [unit])
+    lowest < unit.centavos
+      and running.first_where(each => offer_price(each, [unit]) == lowest)?.id == judged.id
+  })
 }
 
 type Unit { product: Product, centavos: Int }

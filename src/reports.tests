@@ -1,7 +1,11 @@
-import ./checkout { Checkout }
+import ./checkout { Basket, Checkout }
+import ./deals { OfferId, Price, Reais }
+import ./model { crowded_plan, model_price, plain_overlaps, random_plan }
 import ./outcome
+import ./plan { Offer }
 import ./samples {
-  basket, grape, juice_plan, lime, mango, offer, orange, pay_for, percent_off, special,
+  basket, bundle, grape, juice_plan, lime, mango, march, offer, orange, pay_for, percent_off,
+  special,
 }
 import ./test_baskets { TestBasket }
 
@@ -51,4 +55,103 @@ test "a checkout that's a centavo out on a generated basket holds the store" {
   Checkout.ring_up.answer_next([6.00, 5.00, 5.01, 6.00])
   expect rows_of(:mismatches, plan, outcome.of(plan, []))
     == ["7;2027-03-07;1x11;1 Laranja;5,00;5,01"]
+}
+
+// Two offers on all beer and one on each of ten brands, which are too tangled to judge on March 3.
+fn tangled_plan() -> Plan {
+  beers = List.filled_by(20, at => Product.of(orange + at) else panic("fits"))
+  prices = List.filled_by(20, at => Price.of(Reais.units(349 + 10 * at)) else panic("fits"))
+  var offers: List<Offer> = [
+    offer(1, pay_for(12, 10), beers, 3, 3),
+    offer(2, bundle(5, 16.00), beers, 3, 3),
+  ]
+  for brand in 0..10 {
+    offers.push(offer(3 + brand, pay_for(3, 2), beers[2 * brand..2 * brand + 2], 3, 3))
+  }
+
+  juice_plan(offers, prices)
+}
+
+// The same plan, with its offers and products numbered from a hundred times `aisle`.
+fn in_aisle(plan: Plan, aisle: Int) -> Plan {
+  var shelf = Map<Product, Price>()
+  for product, price in plan.shelf { shelf[100 * aisle + product] = price }
+  Plan.new(plan.store, shelf, plan.offers.map(each => {
+    var products = Set<Product>()
+    for product in each.products { products.add(100 * aisle + product) }
+    Offer { ..each, id: 100 * aisle + each.id, products }
+  }))
+}
+
+// A row of conflicts.csv, for products that are named by their barcodes.
+type Shown { period: Period, overlap: (OfferId, OfferId, List<Product>), sample: Sample }
+type Sample { lines: List<Line>, advertised: Reais, without_offer: Reais }
+
+fn read_back(plan: Plan, cells: [Text]) -> Shown? {
+  [_, first, last, one, other, shared, items, _, advertised, without] = cells else return none
+  Shown {
+    period: Period { first: try notation.date(first), last: try notation.date(last) },
+    overlap: (
+      try notation.offer_id(one.cut(' ').0),
+      try notation.offer_id(other.cut(' ').0),
+      shared.split_text(", ").filter_map(name => notation.product(name)).sorted(),
+    ),
+    sample: Sample {
+      lines: items.words()
+        .filter_map(word => notation.item(word))
+        .map(((count, product)) => plan.line(product, count)),
+      advertised: try notation.amount(advertised),
+      without_offer: try notation.amount(without),
+    },
+  }
+}
+
+// Giving up takes seconds, so one store has an aisle for each of the random plans.
+test "a tangled store reports just its plain conflicts, on all its days, with baskets that show them" {
+  set_time_limit(120s)
+  aisles = List.filled_by(400, at => {
+    drawn = if at % 2 == 0 { random_plan(u64(at), days: 5) } else { crowded_plan(u64(at), days: 5) }
+    in_aisle(drawn, 1 + at)
+  })
+
+  whole = aisles + [tangled_plan()]
+  shelf = Map.of_pairs(whole.flat_map(one => one.shelf.map((product, price) => (product, price))))
+  plan = Plan.new(7, shelf, whole.flat_map(one => one.offers))
+  names: Names = Map.of(shelf.keys(), product => (product, "{product}"))
+  result = outcome.of(plan, [])
+  expect result.verdict is :undecided(..)
+  expect Report.dropped.rows(plan, names, result) == ""
+
+  rows = csv.rows(Report.conflicts.rows(plan, names, result), ';')
+    .map(cells => read_back(plan, cells) else panic("a row has the usual form"))
+  for at, aisle in aisles {
+    own = rows.filter(row => row.overlap.0 / 100 == 1 + at)
+    for day in 0..=6 {
+      shown = own.filter(row => row.period.first <= march(day) <= row.period.last)
+      expect shown.map(row => row.overlap).sorted() == plain_overlaps(aisle, march(day)).sorted()
+
+      // No other offer can stand in for a mix-and-match, and one unit in its group has no discount.
+      for row in shown {
+        exposed = Basket { day: march(day), lines: row.sample.lines }
+        others = aisle.offers.filter(each => each.id != row.overlap.0)
+        mixes = others.filter(each => each.deal is :mix(_))
+        is_mix = aisle.offers.any(each => each.id == row.overlap.0 and each.deal is :mix(_))
+        expect is_mix or exposed.lines.all(line => row.overlap.2.has(line.product))
+        expect row.sample.advertised == model_price(aisle.offers, exposed)
+        expect row.sample.without_offer == model_price(if is_mix { others } else { mixes }, exposed)
+        expect row.sample.advertised < row.sample.without_offer
+      }
+    }
+
+    // Neighboring days that came out the same are joined.
+    pairs = own.chunks(2).list()
+    for one in pairs {
+      for next in pairs.filter(next => one[0].period.last.plus_days(1) == next[0].period.first) {
+        expect one.map(row => (row.overlap, row.sample))
+          != next.map(row => (row.overlap, row.sample))
+      }
+    }
+  }
+
+  expect rows.size > 1000
 }
