@@ -11,7 +11,7 @@ None.
 4. An offer is dropped only if no customer could ever pay more for that.
 5. A conflict is reported only if no choice of whole offers would charge the advertised prices, and
    it comes with baskets that show it. That goes for each conflict of a day: no choice avoids it
-   without putting some other product in more groups.
+   without putting some other product in more groups. It holds in a store that's too tangled too.
 6. An offer applies only in its own stores and on its own days.
 7. The output folder is complete or absent, and never mixes the files of two runs.
 
@@ -33,10 +33,16 @@ None.
   that would only trade one conflict for another, the earlier row's is reported.
 - A large set whose rivals also overlap each other can take too long to judge, as with 12 for 10 and
   5 for R$ 16,00 on all beer, and 3 for 2 on each of ten brands. After 100,000 tries of three or more
-  products the store is held, and the summary names the offer. That store then has no rows in the
-  reports.
+  products the store is held, and the summary names the offer.
 - A store is held in the same way if 5,000 swaps among equal offers don't show whether a conflict can
   be avoided. That takes dozens of offers on the same few products.
+- At either limit, conflicts.csv lists the store's plain conflicts on all of its days, and no others.
+  The summary adds "and at least N conflicts" if there are any, and the other reports have no rows
+  for it. A conflict is plain on a day if two offers share a product and both are plainly needed:
+  - A mix-and-match is, if one set of it, all of any one product, would cost more without it, even
+    using all the day's other offers.
+  - A discount is for a product, if it lowers the price and is that product's best. A tie goes to the
+    earlier row.
 - A product that a store doesn't sell is left out of that store's groups. One that no store sells is
   a mistake in the input, as is an unknown store, or a repeated offer number or price.
 - One mistake in the input stops the whole run, and nothing is written.

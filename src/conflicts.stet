@@ -42,15 +42,8 @@ fn sample(
   shared: Product,
   edit searched: Searched,
 ) -> Sample {
-  :mix(mix) = plan.offers[offer].deal else {
-    // One unit in a mix-and-match group rings up at its shelf price.
-    return Sample {
-      offer,
-      lines: [plan.line(shared, 1)],
-      advertised: price_alone(plan, shared, at => kept.has(at)),
-      without_offer: plan.price_of(shared),
-    }
-  }
+  :mix(mix) =
+    plan.offers[offer].deal else return unit_sample(plan, offer, shared, at => kept.has(at))
 
   lines = telling_set(plan, offer, mix, shared, at => at != offer and kept.has(at), edit searched)
   Sample {
@@ -58,6 +51,21 @@ fn sample(
     advertised: lowest_total(plan, lines, at => kept.has(at)),
     without_offer: lowest_total(plan, lines, at => at != offer and kept.has(at)),
     lines,
+  }
+}
+
+// A discount's basket. One unit in a mix-and-match group rings up at its shelf price.
+pub fn unit_sample(
+  plan: Plan,
+  offer: OfferIndex,
+  shared: Product,
+  may_use: fn(OfferIndex) -> Bool,
+) -> Sample {
+  Sample {
+    offer,
+    lines: [plan.line(shared, 1)],
+    advertised: price_alone(plan, shared, may_use),
+    without_offer: plan.price_of(shared),
   }
 }
 

@@ -11,7 +11,7 @@ import ./test_baskets { TestBasket }
 pub type Verdict =
   | released(Release, groups: Size)
   | in_conflict(List<Dated<Conflict>>)
-  | undecided(TooTangled)
+  | undecided(TooTangled, plain: List<Dated<Conflict>>)
   | refused(Refusal)
 
 pub data Outcome { verdict: Verdict, dropped: List<Dated<Dropped>> }
@@ -30,7 +30,10 @@ pub fn of(plan: Plan, given: [TestBasket]) -> Outcome {
     }
   }
 
-  planned = schedule.of(plan) catch e { return Outcome { verdict: :undecided(e), dropped: [] } }
+  planned = schedule.of(plan) catch e {
+    return Outcome { verdict: :undecided(e, schedule.plain_conflicts_of(plan)), dropped: [] }
+  }
+
   dropped = planned.dropped
   if not planned.conflicts.is_empty() {
     return Outcome { verdict: :in_conflict(planned.conflicts), dropped }

@@ -28,7 +28,8 @@ pub fn Report.header(self) -> Text {
 pub fn Report.rows(self, plan: Plan, names: Names, outcome: Outcome) -> Text {
   rows: List<Row> = match (self, outcome.verdict) {
     (:dropped, _) => outcome.dropped.map(dropped => dropped_row(plan, dropped))
-    (:conflicts, :in_conflict(found)) => found.flat_map(one => conflict_rows(plan, names, one))
+    (:conflicts, :in_conflict(found) | :undecided(_, found)) =>
+      found.flat_map(one => conflict_rows(plan, names, one))
     (:mismatches, :refused(:mispriced(found))) => found.map(one => mismatch_row(plan, names, one))
     (:conflicts | :mismatches, _) => []
   }
@@ -42,20 +43,24 @@ pub fn summary(plan: Plan, verdict: Verdict) -> Text {
       tested = approved.basket_count.with_noun("test basket", "test baskets")
       "released, with {groups.with_noun("group", "groups")} and {tested}"
     }
-    :in_conflict(found) => {
-      "HELD for {found.size.with_noun("conflict", "conflicts")}, see conflicts.csv"
-    }
+    :in_conflict(found) => "HELD for {conflict_count(found)}"
     :refused(:mispriced(found)) => {
       "HELD for {found.size.with_noun("mispriced basket", "mispriced baskets")}, see mismatches.csv"
     }
-    :undecided(tangled) => {
-      "HELD: too many overlapping mix-and-match offers to judge offer {label(plan, tangled.offer)}"
+    :undecided(tangled, plain) => {
+      offer = label(plan, tangled.offer)
+      held = "HELD: too many overlapping mix-and-match offers to judge offer {offer}"
+      if plain.is_empty() { held } else { "{held}, and at least {conflict_count(plain)}" }
     }
     :refused(:product_in_two_groups) => "HELD by a bug: a product is in two groups"
     :refused(:not_as_offered) => "HELD by a bug: a group doesn't match its offer"
     :refused(:unreadable(bad)) =>
       "HELD by a bug: the checkout refuses line {bad.line}: {bad.reason}"
   }
+}
+
+fn conflict_count(found: [Dated<Conflict>]) -> Text {
+  "{found.size.with_noun("conflict", "conflicts")}, see conflicts.csv"
 }
 
 fn csv_text(rows: [Row]) -> Text {

@@ -7,6 +7,7 @@ import time
 import ./advertised { runs }
 import ./checkout { Group }
 import ./conflicts { Conflict }
+import ./plain_conflicts
 import ./plan { Offer, OfferIndex, Plan }
 import ./proofs/buying { match_in_turn, more_offers_match }
 import ./receipts { are_matched }
@@ -53,6 +54,16 @@ pub fn of(plan: Plan) -> Schedule {
   proof every_day_keeps_mixes(plan, stretches, needed.entries, groups)
 
   Schedule { groups, dropped: dropped.entries, conflicts: clashing.entries }
+}
+
+// What can still be reported, for all of its days, of a plan that's too tangled to have a schedule.
+pub fn plain_conflicts_of(plan: Plan) -> List<Dated<Conflict>> {
+  var clashing = Timeline<Conflict> {}
+  for period in periods(plan.offers) {
+    clashing.add(period, plain_conflicts.on(plan, period.first))
+  }
+
+  clashing.entries
 }
 
 // Whatever a day's offers let a customer buy, they can buy for no more with its discounts and the

@@ -183,7 +183,7 @@ fn arrange(plan: Plan, date: time.Date, mixes: Kept) -> Day {
 }
 
 // A mix-and-match keeps all its products. A discount keeps those for which it's the best.
-fn products_for(plan: Plan, date: time.Date, at: OfferIndex) -> List<Product> {
+pub fn products_for(plan: Plan, date: time.Date, at: OfferIndex) -> List<Product> {
   claim if plan.is_mix(at) {
     every product in plan.offers[at].products { result.has(product) }
   }
@@ -248,7 +248,7 @@ fn best_discount(plan: Plan, date: time.Date, product: Product, shelf: Price) ->
   best
 }
 
-fn clashes(plan: Plan, needed: [Needed]) -> List<Clash> {
+pub fn clashes(plan: Plan, needed: [Needed]) -> List<Clash> {
   claim every clash in result { is_overlap(needed, clash.first, clash.second, clash.shared) }
 
   // Two discounts never want the same product, so every clash has a mix-and-match.

@@ -8,6 +8,8 @@ import subprocess
 beers = [100 + 10 * brand + kind for brand in range(10) for kind in (0, 1)]
 prices = [(beer, f"Cerveja {beer}", f"{3.49 + at / 10:.2f}") for at, beer in enumerate(beers)]
 prices += [(11, "Laranja", "6,00"), (12, "Uva", "8,00"), (21, "Café", "18,90"), (22, "Chá", "5,00")]
+groceries = range(1000, 21000)
+prices += [(product, "Mercearia", "50,00" if product == groceries[-1] else "5,00") for product in groceries]
 with open("prices.csv", "w", encoding="utf-8") as out:
     out.write("store;product;name;price\n")
     out.writelines(f"1;{product};{name};{price}\n" for product, name, price in prices)
@@ -30,7 +32,7 @@ def conflicts(folder, offers, count):
     assert run.returncode == 1
     assert run.stdout == (
         "store 1: HELD: too many overlapping mix-and-match offers to judge offer 101 (Caixa), "
-        f"and at least {count} conflicts, see conflicts.csv\n"
+        f"and at least {count:,} conflicts, see conflicts.csv\n"
     )
 
     rows = {}
@@ -56,3 +58,10 @@ overlaps = [
     (204, "Chá sem desconto", "R$ 5,00", [22], 1),
 ]
 assert all("102 (Cinco cervejas)" in row for row in conflicts("beaten", tangle + overlaps, 10))
+
+# Neither a long ladder of beaten offers nor one on the whole store makes giving up slow. Only the
+# last product needs the wide offer, which has 2,000 conflicts.
+ladder = [(200 + size, "Escada", f"{size} for {size - 1}", [11, 12], 15) for size in range(2, 100)]
+wide = [(300, "Tudo", "2 for R$ 60,00", groceries, 15)]
+wide += [(product, "Item", "10% off", [product], 15) for product in groceries[:2000]]
+conflicts("large", tangle + ladder + wide, 2010)

@@ -1,0 +1,71 @@
+// Finds the conflicts that take no search to show, for a store that's too tangled to settle. They
+// are between offers that no others can stand in for, so no choice of offers avoids them.
+
+import time
+import ./conflicts { Conflict, Sample }
+import ./deals { Mix, Product }
+import ./plan { OfferIndex, Plan }
+import ./settle { Needed }
+import ./simple_sets { SimpleSet }
+
+// The set that makes each mix-and-match plainly needed.
+type PlainSets = Map<OfferIndex, SimpleSet>
+
+pub fn on(plan: Plan, date: time.Date) -> List<Conflict> {
+  var needed = List<Needed>(), sets: PlainSets = Map()
+  for at, offer in plan.offers {
+    if not offer.runs_on(date) { continue }
+    if offer.deal is :mix(mix) { sets[at] = plain_set(plan, date, at, mix) else continue }
+    needed.push(Needed { offer: at, products: settle.products_for(plan, date, at) })
+  }
+
+  settle.clashes(plan, needed).map(clash => Conflict {
+    shared: clash.shared,
+    first: sample(plan, date, sets, clash.first, clash.shared[0]),
+    second: sample(plan, date, sets, clash.second, clash.shared[0]),
+  })
+}
+
+// A set, all of one product, that would cost more without the offer. The dearest goes first, since
+// it's the likeliest to still need the offer once another product is mixed in.
+fn plain_set(plan: Plan, date: time.Date, offer: OfferIndex, mix: Mix) -> SimpleSet? {
+  var products = plan.offers[offer].products.keys()
+  products.sort_by_int(product => -plan.price_of(product).units)
+  for product in products {
+    set = SimpleSet { mix, bulk: product, last: product }
+    if set_sample(plan, date, offer, set) is not none { return set }
+  }
+
+  none
+}
+
+// As in any conflict, a set that mixes in the shared product is preferred. Only two are tried,
+// since an offer may have thousands of products and hundreds of conflicts.
+fn sample(
+  plan: Plan,
+  date: time.Date,
+  sets: PlainSets,
+  offer: OfferIndex,
+  shared: Product,
+) -> Sample {
+  plain = sets.get(offer)
+    else return conflicts.unit_sample(plan, offer, shared, at => plan.offers[at].runs_on(date))
+  other = plan.offers[offer].products.keys().first_where(product => product != shared) else shared
+  for set in [
+    SimpleSet { ..plain, bulk: other, last: shared },
+    SimpleSet { ..plain, last: shared },
+    plain,
+  ] {
+    if set_sample(plan, date, offer, set) is some(found) { return found }
+  }
+
+  panic("the plain set needs its offer")
+}
+
+// Returns none unless the set would cost more without its offer, even with all the day's others.
+fn set_sample(plan: Plan, date: time.Date, offer: OfferIndex, set: SimpleSet) -> Sample? {
+  advertised = set.price(plan)
+  without_offer = set.lowest_total(plan, at => at != offer and plan.offers[at].runs_on(date))
+  if without_offer <= advertised { return none }
+  Sample { offer, lines: set.lines(plan), advertised, without_offer }
+}
