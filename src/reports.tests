@@ -1,3 +1,4 @@
+import ./advantage { TooTangled }
 import ./checkout { Basket, Checkout }
 import ./deals { OfferId, Price, Reais }
 import ./model { crowded_plan, model_price, plain_overlaps, random_plan }
@@ -24,6 +25,12 @@ test "a conflict is reported with a basket for each offer" {
     "7;2027-03-05;2027-03-07;1 (offer 1);2 (offer 2);Uva;2x11 1x12;2 Laranja + 1 Uva;14,00;19,20",
     "7;2027-03-05;2027-03-07;2 (offer 2);1 (offer 1);Uva;1x12;1 Uva;7,20;8,00",
   ]
+}
+
+test "a tangled store's summary has no count if it has no plain conflict" {
+  plan = juice_plan([offer(1, pay_for(3, 2), [orange, grape])])
+  expect summary(plan, :undecided(TooTangled { offer: 0 }, []))
+    == "HELD: too many overlapping mix-and-match offers to judge offer 1 (offer 1)"
 }
 
 test "each dropped offer is reported with its reason" {
