@@ -160,6 +160,50 @@ test "a basket is rung up against a released file" with scenarios {
   })
 }
 
+test "no-break spaces are read as ordinary ones" with scenarios {
+  formatted = """
+    store;product;name;price\u{a0}
+    1;11;Laranja;R$\u{a0}6,00
+    1;12;Uva;R$\u{202f}8,00\u{a0}
+    1;21;Café;\u{a0}R$\u{a0}18,90
+    """
+  offers = """
+    offer;name;deal;products;stores;from;to
+    1;Sucos;3\u{a0}for R$\u{a0}15,00;11\u{a0}12;all\u{a0};01/03/2027;07/03/2027
+    2;Café;10%\u{a0}off;21;1;01/03/2027;07/03/2027
+    """
+  leaflet = "store;date;items;advertised\n1;02/03/2027;2x11\u{a0}12\u{202f}21;R$\u{a0}32,01"
+  with_tool(() => {
+    write_file("prices", formatted)
+    write_file("offers", offers)
+    write_file("leaflet", leaflet)
+    expect run_command("write prices offers out --baskets leaflet")
+      == CommandResult { stdout: "store 1: released, with 2 groups and 37 test baskets\n" }
+    expect price(1, "02/03/2027", "3x11\u{a0}12\u{a0}21") == CommandResult { stdout: "R$ 38,01\n" }
+  })
+}
+
+test "a character that can't be seen is named" with scenarios {
+  named = "The value has the character U+200B"
+  with_tool(() => {
+    write_file("pasted", juice.replace("11 12", "11\u{200b} 12"))
+    expected = "products: expected a barcode of up to 13 digits, but got \"11\u{200b}\""
+    expect run_command("write prices pasted out") == refused("pasted: line 2: {expected}. {named}")
+    expect read_file("out/conflicts.csv") is none
+
+    _ = run_command("write prices juice out")
+    item = "an item such as 2x7891000000011"
+    expect price(1, "7/3/2027", "11\u{a0}12\u{200b}")
+      == refused("--items: expected {item}, but got \"12\u{200b}\". {named}")
+    expect price(1, "\u{a0}7/3/2027\u{200b}", "11")
+      == refused("--date: expected a date such as 31/03/2027. {named}")
+
+    store = each("--store 1\u{200b}", "--store=1\u{200b}")
+    expect run_command("price prices out/store-0001.prm {store} --date 7/3/2027 --items 11")
+      == refused("--store has to be an integer. {named} (see --help)")
+  })
+}
+
 test "a basket isn't priced from just the last of a repeated option" with scenarios {
   (option, value) = each(("--items", "11"), ("--date", "8/3/2027"), ("--store", "1"))
   with_tool(() => {
