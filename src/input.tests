@@ -1,3 +1,4 @@
+import random
 import ./samples { basket, grape, offer, orange, pay_for, special }
 
 const price_list = """
@@ -122,4 +123,87 @@ test "a damaged table never causes a panic" (position: u8, byte: u8) {
   var damaged = (offer_columns + "1;x;3 for R$ 2,00;11 12;7 8;1/3/2027;2027-03-07").into_bytes()
   damaged[Int(position) % damaged.size] = byte
   _ = mistake(() => { _ = offers(damaged.utf8_lossy(), prices(price_list)) })
+}
+
+// A space is allowed at each underscore, and at the start and end of each line.
+const spaced_tables = [
+  "store_;_product_;_name_;_price\n7_;_11_;_S_;_R$_6,00\n_;_;_;_\n7_;_12_;_U_;_8,00",
+  """
+    offer_;_name_;_deal_;_products_;_stores_;_from_;_to
+    1_;_A_;_3 for R$_15,00_;_11 _12_;_all_;_1/3/2027_;_2027-03-07
+    2_;_B_;_10% off_;_12_;_7 _7_;_1/3/2027_;_7/3/2027
+    3_;_C_;_R$_5,99_;_12_;_7_;_1/3/2027_;_7/3/2027
+    4_;_D_;_3 for 2_;_12_;_7_;_1/3/2027_;_7/3/2027
+    """,
+  "store_;_date_;_items_;_advertised\n7_;_2/3/2027_;_2x11 _12_;_R$_14,00",
+]
+
+// All that's read from the three tables, or the first mistake.
+fn read_all(tables: [Text]) -> Text {
+  known = prices(tables[0]) catch e { return e.message }
+  listings = offers(tables[1], known) catch e { return e.message }
+  given = baskets(tables[2], known) catch e { return e.message }
+  "{known} {listings} {given}"
+}
+
+fn with_spaces(text: Str, spaces: [Str], edit rng: random.Rng) -> Text {
+  var spaced = ""
+  for c in text.chars {
+    if c == ' ' { spaced.add(spaces[rng.below(spaces.size)]) } else { spaced.push_char(c) }
+  }
+
+  spaced
+}
+
+test "tables are read or refused alike with no-break spaces and with ordinary ones" (seed: u64) {
+  var rng = random.new(seed)
+  var ordinary = spaced_tables.map(table => {
+    padded = "_{table.replace("\n", "_\n_")}_"
+    padded.split_text("_").map(part => "{part}{" ".repeat(rng.below(3))}").join("")
+  })
+
+  expect read_all(ordinary) == read_all(spaced_tables.map(table => table.replace("_", "")))
+
+  // One more space may fall where none is allowed.
+  edit stray = ordinary[rng.below(3)]
+  stray.insert(rng.below(stray.size), " ")
+  no_break = ordinary.map(table => with_spaces(table, [" ", "\u{a0}", "\u{202f}"], edit rng))
+  expect read_all(no_break) == read_all(ordinary)
+}
+
+test "a name keeps the no-break spaces inside it, and loses those around it" {
+  name = "Suco\u{a0}1\u{202f}L"
+  cell = "\u{a0} \u{202f}{name} \u{a0}\u{202f} "
+  known = prices("store;product;name;price\n7;11;{cell};6,00")
+  expect known.names.get(orange) == name
+  expect offers("{offer_columns}1;{cell};3 for 2;11;7;1/3/2027;7/3/2027", known)[0].offer.name
+    == name
+}
+
+table Odd     | text: Str   | code: Str {
+  zero_width  | "\u{200b}"  | "U+200B"
+  thin_space  | "\u{2009}"  | "U+2009"
+  soft_hyphen | "\u{ad}"    | "U+00AD"
+  order_mark  | "\u{feff}"  | "U+FEFF"
+  control     | "\u{1}"     | "U+0001"
+  delete      | "\u{7f}"    | "U+007F"
+  accent      | "ã"         | "U+00E3"
+  emoji       | "\u{1f34a}" | "U+1F34A"
+}
+
+test "any other odd character in a value or a heading is refused, and the first is named" (
+  seed: u64,
+  first: Odd,
+  second: Odd,
+) {
+  var rng = random.new(seed)
+  var tables = spaced_tables.map(table => table.replace("_", "").replace(" ", "\u{a0}"))
+  edit spoiled = tables[rng.below(3)]
+  at = 1 + rng.below(spoiled.size - 1)
+
+  // A name may have anything in it, and these names are the capitals.
+  is_value = spoiled[at - 1] is '0'..='9' | 'a'..='z' | '%' | ',' | '/'
+  if not is_value { return }
+  spoiled.insert(at, first.text + second.text)
+  expect read_all(tables).ends_with("The value has the character {first.code}")
 }
