@@ -14,6 +14,7 @@ None.
    without putting some other product in more groups. It holds in a store that's too tangled too.
 6. An offer applies only in its own stores and on its own days.
 7. The output folder is complete or absent, and never mixes the files of two runs.
+8. A table gives the same prices and store files with no-break spaces as with ordinary ones.
 
 ## Other rules
 - Overlapping offers don't stack. Each unit takes part in one offer at most.
@@ -46,6 +47,9 @@ None.
 - A product that a store doesn't sell is left out of that store's groups. One that no store sells is
   a mistake in the input, as is an unknown store, or a repeated offer number or price.
 - One mistake in the input stops the whole run, and nothing is written.
+- If a refused value has a character that isn't printable ASCII, the message names the first, as in
+  U+200B. So it does for a heading that would be a column's name without such characters. A no-break
+  space is never named, since an ordinary one would have been refused in the same place.
 - An option that's given twice is refused, so all of head office's baskets go in one file.
 - Shelf prices are taken to hold for all of the plan's dates, so write the files again if they change.
 - Every store in the price list is handled. One with no offers gets a file with no groups.

@@ -7,6 +7,7 @@ import cores
 import file_trees
 import io
 import system
+import ./characters { hint, with_ordinary_spaces }
 import ./checkout { Basket, Checkout, Line }
 import ./deals { Reais, Store }
 import ./input { Listing, Prices }
@@ -138,13 +139,16 @@ fn ring_up(options: RingUp) -> Reais {
 }
 
 fn basket_in(options: RingUp, prices: Prices) -> Basket {
-  day = notation.date(options.date) else fail Failure.bad_input("--date: expected {input.a_date}")
+  day = notation.date(options.date)
+    else fail Failure.bad_input("--date: expected {input.a_date}{hint(options.date)}")
   shelves = prices.shelves.get(options.store)
     else fail Failure.bad_input("store {options.store} has no prices")
   var lines = List<Line>()
-  for word in options.items.words() {
-    (count, product) = notation.item(word)
-      else fail Failure.bad_input("--items: expected {input.an_item}, but got \"{word}\"")
+  items = with_ordinary_spaces(options.items)
+  for word in items.words() {
+    (count, product) = notation.item(word) else fail Failure.bad_input(
+      "--items: expected {input.an_item}, but got \"{word}\"{hint(word)}"
+    )
     shelf = shelves.get(product)
       else fail Failure.bad_input("store {options.store} has no price for {product}")
     lines.push(Line { product, count, shelf })
@@ -168,8 +172,17 @@ fn run(command: Command) -> u8 {
   }
 }
 
+// The library refuses a --store that isn't a number, and doesn't say what's in it.
+fn with_hint(take error: cli.Error) -> cli.Error {
+  (:bad_number, some(at)) = (error.reason, error.position) else return error
+  cli.invalid("promo", "{error}{system.unquoted_line(hint(Env.args()[at]))}")
+}
+
 fn main() -> u8 {
-  options = cli.read<Options>("promo", reject_repeats: true) catch e { return cli.report(e) }
+  options = cli.read<Options>("promo", reject_repeats: true) catch e {
+    return cli.report(with_hint(e))
+  }
+
   run(options.command) catch failure {
     match failure {
       :bad_input(message) => io.report(2, "promo: {system.unquoted_line(message)}")

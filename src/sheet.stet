@@ -1,6 +1,7 @@
 // Reads the rows of a spreadsheet that was saved as CSV, and says where a mistake is.
 
 import csv
+import ./characters { hint, is_printable_ascii, with_ordinary_spaces }
 
 pub data Mistake { line: Int, message: Text }
 
@@ -11,9 +12,7 @@ pub fn each_row(text: Str, columns: [Text], visit: fn(Row) fails Mistake) {
   var reader = csv.named_reader(text, separator_in(text, columns)) catch e { fail malformed(e) }
   reader.rename_columns(column_name) catch e { fail malformed(e) }
   for column in columns {
-    if not reader.names.has(column) {
-      fail Mistake { line: 1, message: "there's no column named {column}" }
-    }
+    if not reader.names.has(column) { fail missing_column(column, reader.names) }
   }
 
   loop {
@@ -25,7 +24,17 @@ pub fn each_row(text: Str, columns: [Text], visit: fn(Row) fails Mistake) {
   }
 }
 
-fn column_name(heading: Str) -> Text { heading.trim().lower_ascii() }
+fn column_name(heading: Str) -> Text { with_ordinary_spaces(heading).trim().lower_ascii() }
+
+// A heading may look just like the column's name.
+fn missing_column(column: Str, headings: [Text]) -> Mistake {
+  message = "there's no column named {column}"
+  lookalike = headings.first_where(heading => {
+    heading.char_list().filter(is_printable_ascii) == column.char_list()
+  }) else return Mistake { line: 1, message }
+
+  Mistake { line: 1, message: "{message}, only \"{lookalike}\"{hint(lookalike)}" }
+}
 
 // The separator that finds the most of these columns. Only the heading row decides, so that a
 // mistake further down is reported where it is.
@@ -44,18 +53,24 @@ fn malformed(error: csv.ParseError) -> Mistake {
 
 pub fn Row.mistake(self, message: Str) -> Mistake { Mistake { line: @reader.line, message } }
 
+// A cell as it's written, without the spaces around it.
 pub fn Row.text(self, column: Str) -> Str {
-  (@reader.get(column) else panic("each_row was given this column")).trim()
+  characters.trim(@reader.get(column) else panic("each_row was given this column"))
 }
 
 // `expected` describes what `parse` accepts, as in "a price".
 pub fn Row.value<T: Owned>(self, column: Str, expected: Str, parse: fn(Str) -> T?) -> T {
-  @parsed(column, @text(column), expected, parse)
+  text = @text(column)
+
+  // A price list has millions of values, and nearly all can be read without making a copy.
+  if text.is_ascii() { return @parsed(column, text, expected, parse) }
+  @parsed(column, with_ordinary_spaces(text), expected, parse)
 }
 
 // Reads a cell that has one or more values, with spaces or line breaks between them.
 pub fn Row.values<T: Owned>(self, column: Str, expected: Str, parse: fn(Str) -> T?) -> List<T> {
-  words = @text(column).words().list()
+  cell = with_ordinary_spaces(@text(column))
+  words = cell.words().list()
   if words.is_empty() {
     fail @mistake("{column}: expected {expected}, but the cell is empty")
   }
@@ -64,5 +79,5 @@ pub fn Row.values<T: Owned>(self, column: Str, expected: Str, parse: fn(Str) -> 
 }
 
 fn Row.parsed<T: Owned>(self, column: Str, text: Str, expected: Str, parse: fn(Str) -> T?) -> T {
-  parse(text) else fail @mistake("{column}: expected {expected}, but got \"{text}\"")
+  parse(text) else fail @mistake("{column}: expected {expected}, but got \"{text}\"{hint(text)}")
 }
