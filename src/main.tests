@@ -118,6 +118,30 @@ test "bad input writes nothing" with scenarios {
   })
 }
 
+test "an export with only headings is bad input" with scenarios {
+  no_rows = "there are no rows under the headings"
+  with_tool(() => {
+    write_file("no_prices", "store;product;name;price\n")
+    write_file("no_offers", "offer;name;deal;products;stores;from;to\n{each("", ";;;;;;\n")}")
+    expect run_command("write no_prices no_offers out") == refused("no_prices: {no_rows}")
+    expect run_command("write prices no_offers out") == refused("no_offers: {no_rows}")
+    expect read_file("out/conflicts.csv") is none and read_file("out/store-0001.prm") is none
+  })
+}
+
+test "the baskets may be empty, and a store that no offer names still gets a file" with scenarios {
+  with_tool(() => {
+    write_file("one_store", juice.replace("all", "1"))
+    write_file("leaflet", "store;date;items;advertised\n")
+    expect run_command("write prices one_store out --baskets leaflet") == CommandResult {
+      stdout: "store 1: released, with 1 group and 32 test baskets\n"
+        + "store 2: released, with 0 groups and 0 test baskets\n",
+    }
+
+    expect lines_of("out/store-0002.prm").size == 2
+  })
+}
+
 test "an earlier run's folder is never mixed with a new one" with scenarios {
   with_tool(() => {
     expect run_command("write prices juice out").exit_code == 0
