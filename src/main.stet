@@ -61,6 +61,16 @@ type Finished { store: Store, release: Release?, summary: Text, rows: List<Text>
 
 // Returns whether every store's file was released.
 fn write(options: Write) -> Bool {
+  // Nothing is saved unless there's a price and an offer. An empty export would otherwise pass as a
+  // success, or end every store's promotions.
+  claim before save(_, _) {
+    (any input.prices(_) returned known { not known.shelves.is_empty() })
+      and (any input.offers(_, _) returned listed { not listed.is_empty() })
+  }
+
+  // Bad input writes nothing.
+  claim if fails Failure.bad_input(_) { save never called }
+
   prices = read_table(options.prices, text => input.prices(text))
   listings = read_table(options.offers, text => input.offers(text, prices))
   given = match options.baskets {
