@@ -15,6 +15,7 @@ None.
 6. An offer applies only in its own stores and on its own days.
 7. The output folder is complete or absent, and never mixes the files of two runs.
 8. A table gives the same prices and store files with no-break spaces as with ordinary ones.
+9. Bad input writes nothing.
 
 ## Other rules
 - Overlapping offers don't stack. Each unit takes part in one offer at most.
@@ -46,7 +47,8 @@ None.
     earlier row.
 - A product that a store doesn't sell is left out of that store's groups. One that no store sells is
   a mistake in the input, as is an unknown store, or a repeated offer number or price.
-- One mistake in the input stops the whole run, and nothing is written.
+- One mistake in the input stops the whole run. A price list or offers table with no rows is one,
+  but a baskets table may be empty.
 - If a refused value has a character that isn't printable ASCII, the message names the first, as in
   U+200B. So it does for a heading that would be a column's name without such characters. A no-break
   space is never named, since an ordinary one would have been refused in the same place.

@@ -32,6 +32,7 @@ pub fn prices(text: Str) -> Prices {
     if not names.has(product) { names[product] = row.text("name") }
   })
 
+  if shelves.is_empty() { fail sheet.no_rows() }
   Prices { shelves, names }
 }
 
@@ -44,6 +45,7 @@ pub fn offers(text: Str, known: Prices) -> List<Listing> {
     listings.push(Listing { offer, stores: stores_in(row, known) })
   })
 
+  if listings.is_empty() { fail sheet.no_rows() }
   listings
 }
 

@@ -42,7 +42,10 @@ test "head office's baskets are read with their store's prices" {
 }
 
 fn mistake(read: fn() fails sheet.Mistake) -> Text {
-  read() catch e { return "{e.line}: {e.message}" }
+  read() catch e {
+    return if e.line is some(line) { "{line}: {e.message}" } else { e.message }
+  }
+
   "accepted"
 }
 
@@ -66,6 +69,14 @@ test "a mistake in the prices is reported with its line" {
   expect price_mistake(price_list + "\n7;13;x;1.500")
     == "5: price: expected a price from 0,01 to 999999,99, but got \"1.500\""
   expect price_mistake(price_list + "\n7;13;x").starts_with("5: ")
+}
+
+test "blank rows don't count as rows" {
+  no_rows = "there are no rows under the headings"
+  blank = each("", "\n\n", "_;;;\r\n", " ;\u{a0};\"\";\u{202f}_\n;;;_")
+  expect price_mistake("store;product;name;price\n" + blank.replace("_", "")) == no_rows
+  expect offer_mistake(blank.replace("_", ";;;")) == no_rows
+  expect basket_mistake(blank.replace("_", "")) == "accepted"
 }
 
 test "an unclosed quote isn't blamed on the heading row" {

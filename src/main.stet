@@ -169,7 +169,10 @@ fn basket_in(options: RingUp, prices: Prices) -> Basket {
 
 fn read_table<T: Owned>(file: cli.File, parse: fn(Str) -> T fails Mistake) -> T {
   text = io.read_text(file.path()) catch e { fail Failure.bad_input("{e.unquoted()}") }
-  parse(text) catch e { fail Failure.bad_input("{file}: line {e.line}: {e.message}") }
+  parse(text) catch e {
+    place = if e.line is some(line) { "{file}: line {line}" } else { "{file}" }
+    fail Failure.bad_input("{place}: {e.message}")
+  }
 }
 
 fn run(command: Command) -> u8 {

@@ -3,7 +3,8 @@
 import csv
 import ./characters { hint, is_printable_ascii, with_ordinary_spaces }
 
-pub data Mistake { line: Int, message: Text }
+// A mistake in the table as a whole has no line.
+pub data Mistake { line: Int?, message: Text }
 
 pub type Row { reader: read csv.Reader }
 
@@ -45,6 +46,10 @@ fn separator_in(text: Str, columns: [Text]) -> csv.Separator {
     _ = reader.next() catch _ { return -1 }
     reader.row.count(heading => columns.has(column_name(heading)))
   }) else panic("there are separators")
+}
+
+pub fn no_rows() -> Mistake {
+  Mistake { line: none, message: "there are no rows under the headings" }
 }
 
 fn malformed(error: csv.ParseError) -> Mistake {
