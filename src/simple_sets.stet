@@ -10,7 +10,7 @@ import ./advertised { price_alone }
 import ./checkout { Line }
 import ./deals { Mix, Price, Product, Reais }
 import ./plan { OfferIndex, Plan }
-import ./proofs/cutoffs { some_cutoff_is_exact, weight_bounds }
+import ./proofs/cutoffs { some_cutoff_is_exact }
 import ./receipts {
   Item, Receipt, can_buy, is_item, is_stocked, is_valid, price_of, set_price, total_of, units_on,
 }

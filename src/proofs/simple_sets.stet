@@ -48,10 +48,7 @@ proof fn price_of_plain_set(mix: Mix, units: [Unit], shelf: Price) {
     :bundle(price) => price.units
   }
 
-  if mix.charge is :pay_for(_) {
-    some_cutoff_is_exact(mix, units)
-    weight_bounds(units, shelf)
-  }
+  if mix.charge is :pay_for(_) { some_cutoff_is_exact(mix, units) }
 }
 
 proof fn no_receipt_is_lower(
@@ -71,9 +68,6 @@ proof fn no_receipt_is_lower(
 
   if items.last() is some(last) {
     earlier = items[..items.size - 1]
-    prove earlier + [last] == items
-    prove units_on(items) == units_on(earlier) + last.units
-    prove is_item(plan, may_use, last) and are_all(last.units, product)
     no_receipt_is_lower(plan, may_use, product, choices, totals, earlier)
   }
 }
@@ -96,7 +90,6 @@ proof fn no_way_is_lower(
     if can_buy(plan, may_use, set, most) { lowest.units <= most }
   }
 
-  prove are_floors(totals + [lowest], choices)
   prove every receipt: Receipt {
     if is_valid(plan, may_use, receipt.items) and is_permutation(units_on(receipt.items), set) {
       lowest.units <= total_of(receipt.items)
