@@ -4,6 +4,9 @@
 None.
 
 ## Rules that must always hold
+The advertised plan is what's left of the planned offers after the withdrawals. Rules 1 to 6 are
+about that plan.
+
 1. No product belongs to two groups in one store on one day.
 2. A mix-and-match offer is never split: all the qualifying products that a store sells count
    together.
@@ -16,14 +19,30 @@ None.
 7. The output folder is complete or absent, and never mixes the files of two runs.
 8. A table gives the same prices and store files with no-break spaces as with ordinary ones.
 9. Bad input writes nothing.
+10. An offer is withdrawn only by a decision, and only in a store and on a day where it conflicted
+    with that winner.
+11. A released file charges exactly what the planned offers promise, less what withdrawn.csv lists.
+12. Where no decision applies, a store's file and report rows are what they'd be with no decisions.
 
 ## Other rules
 - Overlapping offers don't stack. Each unit takes part in one offer at most.
 - c/promo.h defines the checkout's format, and has to be matched to the real checkouts before a file
   is sent to them. The format belongs to the checkouts, so it gets no checksum, although one changed
   digit can turn 15% off into 95% off.
-- A conflict holds back the whole file of its store, for all dates. Other stores are released.
-  Nothing picks a winner, since either choice would overcharge somebody.
+- An undecided conflict holds back the whole file of its store, for all dates. Other stores are
+  released. Only head office picks a winner, since either choice changes what was promised.
+- Each store and day is judged in rounds, until no decided conflict remains. A round settles all its
+  decided conflicts together, except that one waits if its winner has to give way in another of
+  them, even in one that's waiting too.
+- A discount that gives way loses just that conflict's shared products, and a mix-and-match is
+  withdrawn whole. An offer that gives way to two winners in one round is listed for both.
+- What's left is judged afresh, so a beaten offer may come back and conflict in turn. A withdrawal is
+  never undone, even if its winner is withdrawn or beaten in a later round.
+- A decision is about its own two offers. If 1 gives way to 2 and 2 to 3, a conflict between 1 and 3
+  is still undecided.
+- A circle of decisions is bad input even if its offers never meet. The message names one circle.
+- An offer that's wholly withdrawn isn't in conflicts.csv or dropped.csv for those days.
+- Head office's baskets have to match as written, even if a withdrawal has changed their price.
 - A product may not leave a mix-and-match group even if that changes no price, so that overlap is a
   conflict too.
 - A fraction of a centavo goes to the customer. A percentage is taken off each unit, and the unit's
@@ -38,7 +57,8 @@ None.
   products the store is held, and the summary names the offer.
 - A store is held in the same way if 5,000 swaps among equal offers don't show whether a conflict can
   be avoided. That takes dozens of offers on the same few products.
-- At either limit, conflicts.csv lists the store's plain conflicts on all of its days, and no others.
+- At either limit, in any round, the store has no withdrawals. conflicts.csv lists its plain conflicts
+  as planned, decided or not, on all of its days, and no others, and decisions.csv has their pairs.
   The summary adds "and at least N conflicts" if there are any, and the other reports have no rows
   for it. A conflict is plain on a day if two offers share a product and both are plainly needed:
   - A mix-and-match is, if one set of it, all of any one product, would cost more without it, even
@@ -48,7 +68,7 @@ None.
 - A product that a store doesn't sell is left out of that store's groups. One that no store sells is
   a mistake in the input, as is an unknown store, or a repeated offer number or price.
 - One mistake in the input stops the whole run. A price list or offers table with no rows is one,
-  but a baskets table may be empty.
+  but a baskets or decisions table may be empty.
 - If a refused value has a character that isn't printable ASCII, the message names the first, as in
   U+200B. So it does for a heading that would be a column's name without such characters. A no-break
   space is never named, since an ordinary one would have been refused in the same place.
