@@ -1,17 +1,19 @@
-// Reads head office's three tables. README.md describes their columns.
+// Reads head office's four tables. README.md describes their columns.
 
 import time
 import ./checkout { Basket, Line }
 import ./deals { OfferId, Price, Product, Store }
+import ./decisions { Decision, Pair, find_circle, pair }
 import ./notation
 import ./plan { Offer, Plan, is_local }
-import ./sheet { Row }
+import ./sheet { Mistake, Row }
 import ./test_baskets { TestBasket }
 
 pub data Prices { shelves: Map<Store, Map<Product, Price>>, names: Map<Product, Text> }
 pub data Listing { offer: Offer, stores: Set<Store> }
 
 const a_store = "a store from 1 to 9999"
+const an_offer = "a number from 1 to 999999"
 const a_product = "a barcode of up to 13 digits"
 const a_price = "a price from 0,01 to 999999,99"
 const a_deal = "a deal such as 10% off, R$ 5,99, 3 for 2 or 3 for R$ 10,00"
@@ -50,7 +52,7 @@ pub fn offers(text: Str, known: Prices) -> List<Listing> {
 }
 
 fn offer_in(row: Row, known: Prices) -> Offer {
-  id = row.value("offer", "a number from 1 to 999999", notation.offer_id)
+  id = row.value("offer", an_offer, notation.offer_id)
   deal = row.value("deal", a_deal, notation.deal)
   (first, last) = (day_in(row, "from"), day_in(row, "to"))
   if last < first { fail row.mistake("the offer ends before it begins") }
@@ -95,6 +97,43 @@ pub fn baskets(text: Str, known: Prices) -> Map<Store, List<TestBasket>> {
   })
 
   by_store
+}
+
+pub fn decision_rows(text: Str, listings: [Listing]) -> List<Decision> {
+  ids = Set.of(listings.map(listing => listing.offer.id))
+  var rows = List<Decision>(), pairs = Set<Pair>()
+  sheet.each_row(text, ["first", "second", "gives_way"], row => {
+    (first, second) = (known_offer_in(row, "first", ids), known_offer_in(row, "second", ids))
+    if first == second { fail row.mistake("offer {first} is paired with itself") }
+    if pairs.has(pair(first, second)) {
+      fail row.mistake("there's already a row for offers {first} and {second}")
+    }
+
+    pairs.add(pair(first, second))
+    rows.push(Decision { first, second, gives_way: loser_in(row, first, second) })
+  })
+
+  if find_circle(rows) is some(circle) { fail circle_mistake(circle) }
+  rows
+}
+
+fn known_offer_in(row: Row, column: Str, ids: Set<OfferId>) -> OfferId {
+  id = row.value(column, an_offer, notation.offer_id)
+  if not ids.has(id) { fail row.mistake("there's no offer {id}") }
+  id
+}
+
+fn loser_in(row: Row, first: OfferId, second: OfferId) -> OfferId? {
+  if row.text("gives_way").is_empty() { return none }
+  row.value("gives_way", "{first}, {second} or a blank", text => {
+    id = try notation.offer_id(text)
+    if id == first or id == second { id } else { none }
+  })
+}
+
+fn circle_mistake(circle: [OfferId]) -> Mistake {
+  winners = (circle[1..] + circle[..1]).map(id => "{id}").join(", which gives way to ")
+  Mistake { line: none, message: "the decisions form a circle: {circle[0]} gives way to {winners}" }
 }
 
 pub fn plan_for(store: Store, known: Prices, listings: [Listing]) -> Plan {

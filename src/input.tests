@@ -130,6 +130,44 @@ test "a mistake in a basket is reported with its line" {
   expect basket_mistake("8;1/3/2027;12;6,00") == "2: store 8 has no price for 12"
 }
 
+fn read_decisions(rows: Str) -> List<Decision> {
+  four = List.filled_by(4, at => "{at + 1};x;3 for 2;11;7;1/3/2027;7/3/2027").join("\n")
+  decision_rows("first;second;gives_way\n{rows}", offers(offer_columns + four, prices(price_list)))
+}
+
+fn decision_mistake(rows: Str) -> Text {
+  mistake(() => { _ = read_decisions(rows) })
+}
+
+test "decisions are read as they're given, and may be blank or missing" {
+  expect read_decisions("") == []
+  expect read_decisions("3;1;1\n;;\n1;2;{each("", " ", "\u{a0}")}\n2\u{a0};4;\u{202f}2") == [
+    Decision { first: 3, second: 1, gives_way: 1 },
+    Decision { first: 1, second: 2, gives_way: none },
+    Decision { first: 2, second: 4, gives_way: 2 },
+  ]
+}
+
+test "a mistake in a decision is reported with its line" {
+  expect decision_mistake(each("1;5;1", "5;1;")) == "2: there's no offer 5"
+  expect decision_mistake(";1;1") == "2: first: expected a number from 1 to 999999, but got \"\""
+  expect decision_mistake("1;1;") == "2: offer 1 is paired with itself"
+  expect decision_mistake("1;2;\n1;2;") == "3: there's already a row for offers 1 and 2"
+  expect decision_mistake("1;2;1\n2;1;1") == "3: there's already a row for offers 2 and 1"
+
+  expected = "2: gives_way: expected 1, 2 or a blank, but got"
+  expect decision_mistake("1;2;3") == "{expected} \"3\""
+  expect decision_mistake("1;2;first") == "{expected} \"first\""
+  expect decision_mistake("1;2;\u{200b}")
+    == "{expected} \"\u{200b}\". The value has the character U+200B"
+}
+
+test "a circle is refused, and just its own offers are named" {
+  expect decision_mistake("4;1;4\n1;2;1\n3;2;2\n1;3;3")
+    == "the decisions form a circle: 1 gives way to 2, which gives way to 3, which gives way to 1"
+  expect decision_mistake("4;1;4\n1;2;1\n3;2;2\n1;3;{each("", "1")}") == "accepted"
+}
+
 test "a damaged table never causes a panic" (position: u8, byte: u8) {
   var damaged = (offer_columns + "1;x;3 for R$ 2,00;11 12;7 8;1/3/2027;2027-03-07").into_bytes()
   damaged[Int(position) % damaged.size] = byte
