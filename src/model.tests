@@ -7,6 +7,7 @@ import ./checkout { Basket, Line }
 import ./deals { Deal, OfferId, Price, Product, Reais }
 import ./plan { Offer, Plan }
 import ./samples { bundle, juice_plan, offer, orange, pay_for, percent_off, special }
+import ./settle
 
 pub const product_count = 4
 pub const largest_set = 4
@@ -84,6 +85,55 @@ pub fn crowded_plan(seed: u64, days: Int = 1) -> Plan {
 
   rng.shuffle(edit offers)
   juice_plan(offers, prices)
+}
+
+// Each has the offer that gives way, and then the winner. The offers are ranked at random, so that
+// there's no circle, and about half of the plans have every pair decided.
+pub fn random_decisions(plan: Plan, seed: u64) -> Set<(OfferId, OfferId)> {
+  var rng = random.new(~seed), ranked = plan.offers.map(each => each.id)
+  var decided = Set<(OfferId, OfferId)>()
+  rng.shuffle(edit ranked)
+  is_complete = rng.below(2) == 0
+  for at, loser in ranked {
+    for winner in ranked[at + 1..] {
+      if is_complete or rng.below(4) > 0 { decided.add((loser, winner)) }
+    }
+  }
+
+  decided
+}
+
+// `lost` has each offer that gave way, its winner and a product that it lost.
+pub data Rounds { left: List<Offer>, lost: List<(OfferId, OfferId, Product)> }
+
+// Giving way, in the ticket's words. Each round's conflicts are found by the program, from a plan
+// that has only what's left, and settle.tests judges those.
+pub fn model_rounds(plan: Plan, day: time.Date, decided: Set<(OfferId, OfferId)>) -> Rounds {
+  var left = copy plan.offers, lost = List<(OfferId, OfferId, Product)>()
+  loop {
+    var conflicts = List<(OfferId, OfferId, List<Product>)>()
+    for clash in settle.day(Plan.new(plan.store, plan.shelf, left), day).clashes {
+      (one, other) = (left[clash.first].id, left[clash.second].id)
+      if decided.has((one, other)) { conflicts.push((one, other, clash.shared)) }
+      if decided.has((other, one)) { conflicts.push((other, one, clash.shared)) }
+    }
+
+    if conflicts.is_empty() { return Rounds { left, lost } }
+
+    for (loser, winner, shared) in conflicts {
+      if conflicts.any(another => another.0 == winner) { continue }
+      planned = plan.offers.first_where(each => each.id == loser) else panic("it's in the plan")
+      products = if planned.deal is :mix(_) { planned.products.keys() } else { shared }
+      for product in products { lost.push((loser, winner, product)) }
+    }
+
+    for edit each in left {
+      id = each.id
+      each.products.retain(product => not lost.any(one => one.0 == id and one.2 == product))
+    }
+
+    left.retain(each => not each.products.is_empty())
+  }
 }
 
 // Every basket of the plan's products that has up to this many units.
