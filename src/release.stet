@@ -6,7 +6,9 @@ import ./checkout { BadFile, Basket, Checkout, Group }
 import ./deals { OfferId, Product, Reais, Store }
 import ./file_format
 import ./plan { Offer, Plan }
+import ./schedule { Dated }
 import ./test_baskets { TestBasket }
+import ./withdrawals { Withdrawal }
 
 pub type Release {
   pub readonly store: Store,
@@ -25,7 +27,12 @@ pub type Refusal =
 
 // The groups have to be in order of first day. `given` has head office's own test baskets. The rest
 // are generated here, so that no caller can leave them out.
-pub fn approve(plan: Plan, groups: [Group], given: [TestBasket]) -> Release {
+pub fn approve(
+  plan: Plan,
+  groups: [Group],
+  given: [TestBasket],
+  withdrawn: [Dated<Withdrawal>] = [],
+) -> Release {
   claim if succeeds { result.store == plan.store }
   claim if succeeds { result.file == file_format.encode(plan.store, groups) }
 
@@ -45,15 +52,16 @@ pub fn approve(plan: Plan, groups: [Group], given: [TestBasket]) -> Release {
     any Checkout.ring_up(file, store, baskets) returned totals {
       file == result.file
         and store == plan.store
-        and are_charged(given + test_baskets.generate(plan), baskets, totals)
+        and are_charged(given + test_baskets.generate(plan, withdrawn), baskets, totals)
     }
   }
 
   if not has_one_group_a_day(groups) { fail Refusal.product_in_two_groups }
   if not are_as_offered(groups, plan.offers) { fail Refusal.not_as_offered }
+  if groups.any(group => has_withdrawn(group, plan, withdrawn)) { fail Refusal.not_as_offered }
 
   file = file_format.encode(plan.store, groups)
-  tests = given + test_baskets.generate(plan)
+  tests = given + test_baskets.generate(plan, withdrawn)
   totals = Checkout.ring_up(file, plan.store, tests.map(tested => tested.basket)) catch e {
     fail Refusal.unreadable(e)
   }
@@ -169,4 +177,21 @@ fn is_as_offered(group: Group, offer: Offer) -> Bool {
   products = Set.of(group.products)
   offer.products.has_all(products)
     and (offer.deal is not :mix(_) or products.has_all(offer.products))
+}
+
+// Whether a group gives a deal on a product and a day that its offer was withdrawn from.
+fn has_withdrawn(group: Group, plan: Plan, withdrawn: [Dated<Withdrawal>]) -> Bool {
+  own = withdrawn.filter(one => {
+    one.period.first <= group.last
+      and group.first <= one.period.last
+      and plan.offers[one.value.offer].id == group.offer
+  })
+
+  if own.is_empty() { return false }
+
+  products = Set.of(group.products)
+  own.any(one => match one.value.part {
+    :whole => true
+    :products(lost) => lost.any(product => products.has(product))
+  })
 }

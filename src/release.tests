@@ -1,6 +1,6 @@
 import ./model { random_plan }
 import ./samples {
-  basket, grape, group, juice_plan, lime, mango, offer, orange, pay_for, percent_off,
+  basket, during, grape, group, juice_plan, lime, mango, offer, orange, pay_for, percent_off,
 }
 import ./schedule
 
@@ -35,6 +35,26 @@ test "a split mix-and-match is refused, as is anything that wasn't offered" {
     juice(1, 8),
   )
   expect approve(two_offers(), [wrong], []) fails Refusal.not_as_offered
+}
+
+test "a group can't have what's withdrawn, on any of its days" {
+  plan = two_offers()
+  limes = group(2, percent_off(10), [lime])
+  no_grape = [during(1, 7, Withdrawal { offer: 1, winner: 0, part: :products([grape]) })]
+  _ = approve(plan, [juice(), limes], [], no_grape)
+  expect approve(plan, [juice()], [], no_grape) fails Refusal.mispriced(_)
+
+  day = each(1, 4, 7)
+  expect approve(
+    plan,
+    [limes, group(2, percent_off(10), [grape], day, day)],
+    [],
+    no_grape,
+  ) fails Refusal.not_as_offered
+
+  no_juice = [during(1, 7, Withdrawal { offer: 0, winner: 1, part: :whole })]
+  _ = approve(plan, [group(2, percent_off(10), [grape, lime])], [], no_juice)
+  expect approve(plan, [limes, juice(day, day)], [], no_juice) fails Refusal.not_as_offered
 }
 
 test "one centavo either way holds the file back" {

@@ -4,6 +4,7 @@ import time
 import ./checkout { Basket, Group }
 import ./deals { Count, Deal, Mix, OfferId, Percent, Price, Product, SetSize }
 import ./plan { Offer, Plan }
+import ./schedule { Dated, Period }
 
 pub const orange: Product = 11
 pub const grape: Product = 12
@@ -13,6 +14,10 @@ pub const lime: Product = 14
 // Day 0 is the last of February, and day 32 the first of April.
 pub fn march(day: Int) -> time.Date {
   time.Date.of(2027, 3, 1)?.plus_days(day - 1) else panic("that's not a date")
+}
+
+pub fn during<T: Owned>(first: Int, last: Int, take value: T) -> Dated<T> {
+  Dated { period: Period { first: march(first), last: march(last) }, value }
 }
 
 pub fn percent_off(percent: Percent) -> Deal { :discount(:percent_off(percent)) }

@@ -16,6 +16,8 @@ import ./settle { Dropped, Needed, discounted, is_kept }
 pub data Period { first: time.Date, last: time.Date } where first <= last
 pub data Dated<T> { period: Period, value: T }
 
+pub fn Period.has(self, day: time.Date) -> Bool { @first <= day <= @last }
+
 // Each list is in order of first day. The groups overlap if there are any conflicts.
 pub data Schedule {
   groups: List<Group>,

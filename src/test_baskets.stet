@@ -6,13 +6,20 @@ import ./advertised
 import ./checkout { Basket }
 import ./deals { Product, Reais, SetSize }
 import ./plan { Offer, OfferIndex, Plan }
+import ./schedule { Dated }
+import ./withdrawals { Part, Withdrawal, left_on }
 
 pub data TestBasket { basket: Basket, advertised: Reais }
 
 // Every product on offer is bought alone, on both sides of each day that its offers change. In a
-// mix-and-match it's also bought with the next product, which links them all in a ring.
-pub fn generate(plan: Plan) -> List<TestBasket> {
-  claim every tested in result { tested.advertised == advertised.price(plan, tested.basket) }
+// mix-and-match it's also bought with the next product, which links them all in a ring. The same
+// goes for what's withdrawn, and each basket expects the price of what's left on its day.
+pub fn generate(plan: Plan, withdrawn: [Dated<Withdrawal>] = []) -> List<TestBasket> {
+  claim every tested in result {
+    tested.advertised
+      == advertised.price(left_on(plan, withdrawn, tested.basket.day), tested.basket)
+  }
+
   claim every tested in result { has_shelf_prices(plan, tested.basket) }
   claim every offer in plan.offers { tries_units(result.map(tested => tested.basket), offer) }
   claim every offer in plan.offers { tries_sets(result.map(tested => tested.basket), offer) }
@@ -24,8 +31,19 @@ pub fn generate(plan: Plan) -> List<TestBasket> {
     baskets.append(ring_of_sets(plan, at))
   }
 
-  tests = baskets.map(basket => TestBasket { basket, advertised: advertised.price(plan, basket) })
+  if withdrawn.is_empty() { return priced(plan, baskets) }
+
+  baskets.append(around_withdrawals(plan, withdrawn))
+  var tests = List<TestBasket>()
+  for day, same_day in baskets.group_by(basket => basket.day) {
+    tests.append(priced(left_on(plan, withdrawn, day), same_day))
+  }
+
   tests
+}
+
+fn priced(plan: Plan, baskets: [Basket]) -> List<TestBasket> {
+  baskets.map(basket => TestBasket { basket, advertised: advertised.price(plan, basket) })
 }
 
 spec fn has_shelf_prices(plan: Plan, basket: Basket) -> Bool {
@@ -33,11 +51,10 @@ spec fn has_shelf_prices(plan: Plan, basket: Basket) -> Bool {
 }
 
 // The offer's first or last day, or the one just outside either.
-spec fn is_edge(offer: Offer, day: time.Date) -> Bool {
-  day == offer.first
-    or day == offer.last
-    or offer.first.plus_days(-1) == day
-    or offer.last.plus_days(1) == day
+spec fn is_edge(offer: Offer, day: time.Date) -> Bool { is_edge_of(offer.first, offer.last, day) }
+
+spec fn is_edge_of(first: time.Date, last: time.Date, day: time.Date) -> Bool {
+  day == first or day == last or first.plus_days(-1) == day or last.plus_days(1) == day
 }
 
 // Each of the offer's products is bought alone, on each of those days.
@@ -130,7 +147,7 @@ fn ring_of_sets(plan: Plan, index: OfferIndex) -> List<Basket> {
   :mix(mix) = offer.deal else return []
   var baskets = List<Basket>()
   products = offer.products.keys()
-  edges = edge_days(offer)
+  edges = edge_days(offer.first, offer.last)
   for at, product in products {
     invariant every done in 0..at {
       every day: time.Date {
@@ -173,6 +190,28 @@ fn sets(
   baskets
 }
 
+// A wide offer may give way to hundreds of winners at once, so it's tried just once for each day.
+fn around_withdrawals(plan: Plan, withdrawn: [Dated<Withdrawal>]) -> List<Basket> {
+  var tries = Set<(OfferIndex, Part, time.Date)>()
+  for one in withdrawn {
+    for day in edge_days(one.period.first, one.period.last) {
+      tries.add((one.value.offer, one.value.part, day))
+    }
+  }
+
+  tries.keys().flat_map(((at, part, day)) => baskets_of_part(plan, plan.offers[at], part, day))
+}
+
+fn baskets_of_part(plan: Plan, offer: Offer, part: Part, day: time.Date) -> List<Basket> {
+  products = if part is :products(lost) { lost } else { offer.products.keys() }
+  units = products.map(product => Basket { day, lines: [plan.line(product, 1)] })
+  :mix(mix) = offer.deal else return units
+  units + List.filled_by(products.size, at => {
+    partner = products[(at + 1) % products.size]
+    Basket { day, lines: [plan.line(products[at], mix.size - 1), plan.line(partner, 1)] }
+  })
+}
+
 fn days_of_change(plan: Plan, product: Product) -> Set<time.Date> {
   claim every offer in plan.offers {
     every day: time.Date {
@@ -189,20 +228,15 @@ fn days_of_change(plan: Plan, product: Product) -> Set<time.Date> {
       }
     }
 
-    days.extend(edge_days(plan.offers[at]))
+    days.extend(edge_days(plan.offers[at].first, plan.offers[at].last))
   }
 
   days
 }
 
 // The first and last days, and those just outside them, if the calendar has any.
-fn edge_days(offer: Offer) -> List<time.Date> {
-  claim every day: time.Date { result.has(day) == is_edge(offer, day) }
+fn edge_days(first: time.Date, last: time.Date) -> List<time.Date> {
+  claim every day: time.Date { result.has(day) == is_edge_of(first, last, day) }
 
-  [
-    offer.first.plus_days(-1),
-    some(offer.first),
-    some(offer.last),
-    offer.last.plus_days(1),
-  ].filter_map(day => day)
+  [first.plus_days(-1), some(first), some(last), last.plus_days(1)].filter_map(day => day)
 }
