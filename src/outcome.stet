@@ -2,11 +2,13 @@
 
 import ./advantage { TooTangled }
 import ./conflicts { Conflict }
+import ./decisions { Decided }
 import ./plan { Plan }
 import ./release { Refusal, Release }
 import ./schedule { Dated }
 import ./settle { Dropped }
 import ./test_baskets { TestBasket }
+import ./withdrawals { Withdrawal }
 
 pub type Verdict =
   | released(Release, groups: Size)
@@ -14,10 +16,14 @@ pub type Verdict =
   | undecided(TooTangled, plain: List<Dated<Conflict>>)
   | refused(Refusal)
 
-pub data Outcome { verdict: Verdict, dropped: List<Dated<Dropped>> }
+pub data Outcome {
+  verdict: Verdict,
+  dropped: List<Dated<Dropped>>,
+  withdrawn: List<Dated<Withdrawal>>,
+}
 
 // `given` has head office's own test baskets for the store.
-pub fn of(plan: Plan, given: [TestBasket]) -> Outcome {
+pub fn of(plan: Plan, given: [TestBasket], decided: Decided = Set()) -> Outcome {
   // A file is only released if it was approved for this plan, with all of these baskets. Nobody
   // pays more for what its groups leave out.
   claim if result.verdict is :released(file, _) {
@@ -30,18 +36,19 @@ pub fn of(plan: Plan, given: [TestBasket]) -> Outcome {
     }
   }
 
-  planned = schedule.of(plan) catch e {
-    return Outcome { verdict: :undecided(e, schedule.plain_conflicts_of(plan)), dropped: [] }
+  planned = schedule.of(plan, decided) catch e {
+    plain = schedule.plain_conflicts_of(plan)
+    return Outcome { verdict: :undecided(e, plain), dropped: [], withdrawn: [] }
   }
 
-  dropped = planned.dropped
+  (dropped, withdrawn) = (planned.dropped, planned.withdrawn)
   if not planned.conflicts.is_empty() {
-    return Outcome { verdict: :in_conflict(planned.conflicts), dropped }
+    return Outcome { verdict: :in_conflict(planned.conflicts), dropped, withdrawn }
   }
 
-  approved = release.approve(plan, planned.groups, given) catch refusal {
-    return Outcome { verdict: :refused(refusal), dropped }
+  approved = release.approve(plan, planned.groups, given, withdrawn) catch refusal {
+    return Outcome { verdict: :refused(refusal), dropped, withdrawn }
   }
 
-  Outcome { verdict: :released(approved, planned.groups.size), dropped }
+  Outcome { verdict: :released(approved, planned.groups.size), dropped, withdrawn }
 }

@@ -14,6 +14,7 @@ pub type Release {
   pub readonly store: Store,
   pub readonly file: List<u8>,
   pub readonly basket_count: Size,
+  pub readonly withdrawal_count: Size,
 }
 
 pub data Mismatch { expected: TestBasket, charged: Reais }
@@ -68,7 +69,7 @@ pub fn approve(
 
   mismatches = find_mismatches(tests, totals)
   if not mismatches.is_empty() { fail Refusal.mispriced(mismatches) }
-  Release { store: plan.store, file, basket_count: tests.size }
+  Release { store: plan.store, file, basket_count: tests.size, withdrawal_count: withdrawn.size }
 }
 
 spec fn are_charged(tests: [TestBasket], baskets: [Basket], totals: [Reais]) -> Bool {

@@ -40,8 +40,13 @@ pub fn Report.rows(self, plan: Plan, names: Names, outcome: Outcome) -> Text {
 pub fn summary(plan: Plan, verdict: Verdict) -> Text {
   match verdict {
     :released(approved, groups) => {
-      tested = approved.basket_count.with_noun("test basket", "test baskets")
-      "released, with {groups.with_noun("group", "groups")} and {tested}"
+      rest = match approved.withdrawal_count {
+        0 => approved.basket_count.with_noun("test basket", "test baskets")
+        else =>
+          "{approved.withdrawal_count.with_noun("withdrawal", "withdrawals")}, see withdrawn.csv"
+      }
+
+      "released, with {groups.with_noun("group", "groups")} and {rest}"
     }
     :in_conflict(found) => "HELD for {conflict_count(found)}"
     :refused(:mispriced(found)) => {

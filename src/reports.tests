@@ -1,7 +1,9 @@
 import ./advantage { TooTangled }
 import ./checkout { Basket, Checkout }
 import ./deals { OfferId, Price, Reais }
-import ./model { crowded_plan, model_price, plain_overlaps, random_plan }
+import ./model {
+  crowded_plan, model_price, model_rounds, plain_overlaps, random_decisions, random_plan,
+}
 import ./outcome
 import ./plan { Offer }
 import ./samples {
@@ -25,6 +27,13 @@ test "a conflict is reported with a basket for each offer" {
     "7;2027-03-05;2027-03-07;1 (offer 1);2 (offer 2);Uva;2x11 1x12;2 Laranja + 1 Uva;14,00;19,20",
     "7;2027-03-05;2027-03-07;2 (offer 2);1 (offer 1);Uva;1x12;1 Uva;7,20;8,00",
   ]
+}
+
+test "a released store's summary counts its withdrawals" {
+  plan =
+    juice_plan([offer(1, pay_for(3, 2), [orange, grape]), offer(2, percent_off(10), [grape], 5, 9)])
+  expect summary(plan, outcome.of(plan, [], Set.of([(2, 1)])).verdict)
+    == "released, with 2 groups and 1 withdrawal, see withdrawn.csv"
 }
 
 test "a tangled store's summary has no count if it has no plain conflict" {
@@ -77,6 +86,55 @@ fn tangled_plan() -> Plan {
   }
 
   juice_plan(offers, prices)
+}
+
+test "a store that's tangled in a later round has its plain conflicts as planned, and no withdrawals" {
+  set_time_limit(120s)
+  beers = tangled_plan()
+
+  // Offer 20 beats all the others, until it gives way on March 3.
+  plan = Plan.new(
+    7,
+    beers.shelf,
+    beers.offers + [
+      offer(20, bundle(2, 2.00), beers.shelf.keys(), 1, 3),
+      offer(21, percent_off(10), [orange], 3, 3),
+      offer(22, percent_off(10), [grape], 1, 1),
+    ],
+  )
+  as_planned = outcome.of(plan, [])
+  expect as_planned.verdict is :in_conflict(_)
+
+  result = outcome.of(plan, [], Set.of([(20, 21), (22, 20)]))
+  expect result.withdrawn == [] and result.dropped == []
+  expect summary(plan, result.verdict)
+    == "HELD: too many overlapping mix-and-match offers to judge offer 1 (offer 1), "
+      + "and at least 2 conflicts, see conflicts.csv"
+  expect rows_of(:conflicts, plan, result) == rows_of(:conflicts, plan, as_planned)
+}
+
+// The rows of a report that cover a day, without their days.
+fn rows_on(report: Report, plan: Plan, result: Outcome, day: Int) -> List<Text> {
+  names: Names = Map.of(plan.shelf.keys(), product => (product, "{product}"))
+  csv.rows(report.rows(plan, names, result), ';')
+    .filter(cells => cells[1] <= "{march(day)}" <= cells[2])
+    .map(cells => cells[3..].join(";"))
+    .sorted()
+}
+
+test "each day's reports are those of a plan that has just what's left" (seed: u64) {
+  plan = crowded_plan(seed, days: 3)
+  decided = random_decisions(plan, seed)
+  result = outcome.of(plan, [], decided)
+  expect result.verdict is :released(..) | :in_conflict(_)
+
+  for day in 1..=3 {
+    left = Plan.new(plan.store, plan.shelf, model_rounds(plan, march(day), decided).left)
+    by_hand = outcome.of(left, [])
+    for report in [Report.conflicts, Report.dropped] {
+      expect rows_on(report, plan, result, day) == rows_on(report, left, by_hand, day)
+    }
+  }
 }
 
 // The same plan, with its offers and products numbered from a hundred times `aisle`.

@@ -7,25 +7,30 @@ import time
 import ./advertised { runs }
 import ./checkout { Group }
 import ./conflicts { Conflict }
+import ./decisions { Decided }
+import ./giving_way
 import ./plain_conflicts
 import ./plan { Offer, OfferIndex, Plan }
 import ./proofs/buying { match_in_turn, more_offers_match }
 import ./receipts { are_matched }
 import ./settle { Dropped, Needed, discounted, is_kept }
+import ./withdrawals { Withdrawal }
 
 pub data Period { first: time.Date, last: time.Date } where first <= last
 pub data Dated<T> { period: Period, value: T }
 
 pub fn Period.has(self, day: time.Date) -> Bool { @first <= day <= @last }
 
-// Each list is in order of first day. The groups overlap if there are any conflicts.
+// Each list is in order of first day. The groups overlap if there are any conflicts. All but
+// `withdrawn` describe what's left of the plan.
 pub data Schedule {
   groups: List<Group>,
   dropped: List<Dated<Dropped>>,
   conflicts: List<Dated<Conflict>>,
+  withdrawn: List<Dated<Withdrawal>> = [],
 }
 
-pub fn of(plan: Plan) -> Schedule {
+pub fn of(plan: Plan, decided: Decided = Set()) -> Schedule {
   // Nobody pays more for a discount that's dropped or split. On any day that it saves something on
   // a product, that product is in a group whose discount saves as much.
   claim if succeeds { keeps_discounts(plan, result.groups) }
@@ -34,15 +39,18 @@ pub fn of(plan: Plan) -> Schedule {
   claim if succeeds { keeps_mixes(plan, result.groups) }
 
   var needed = Timeline<Needed> {}, dropped = Timeline<Dropped> {}, clashing = Timeline<Conflict> {}
+  var withdrawn = Timeline<Withdrawal> {}
   stretches = periods(plan.offers)
   for at, period in stretches {
     invariant every done in 0..at { has_discounts(plan, needed.entries, stretches[done]) }
     invariant every done in 0..at { has_mixes(plan, needed.entries, stretches[done]) }
 
-    day = settle.day(plan, period.first)
-    clashing.add(period, conflicts.explain(plan, day))
-    needed.add(period, day.needed)
-    dropped.add(period, day.dropped)
+    judged = giving_way.judge(plan, period.first, decided)
+    left = if judged.left is some(smaller) { smaller } else { plan }
+    clashing.add(period, conflicts.explain(left, judged.day))
+    needed.add(period, judged.day.needed)
+    dropped.add(period, judged.day.dropped)
+    withdrawn.add(period, judged.withdrawn)
   }
 
   groups = needed.entries.map(entry => Group {
@@ -55,7 +63,12 @@ pub fn of(plan: Plan) -> Schedule {
 
   proof every_day_keeps_mixes(plan, stretches, needed.entries, groups)
 
-  Schedule { groups, dropped: dropped.entries, conflicts: clashing.entries }
+  Schedule {
+    groups,
+    dropped: dropped.entries,
+    conflicts: clashing.entries,
+    withdrawn: withdrawn.entries,
+  }
 }
 
 // What can still be reported, for all of its days, of a plan that's too tangled to have a schedule.

@@ -1,10 +1,12 @@
 import ./checkout { Checkout }
 import ./file_format
 import ./model {
-  all_baskets, crowded_plan, largest_crowded_set, largest_set, model_price, random_plan,
+  all_baskets, crowded_plan, largest_crowded_set, largest_set, model_price, model_rounds,
+  random_decisions, random_plan,
 }
 import ./samples {
-  grape, group, juice_plan, mango, march, offer, orange, pay_for, percent_off, special,
+  during, grape, group, lime, juice_plan, mango, march, offer, orange, pay_for, percent_off,
+  special,
 }
 
 fn days(first: Int, last: Int) -> Period { Period { first: march(first), last: march(last) } }
@@ -102,4 +104,62 @@ test "once a crowded plan's conflicts are gone, the checkout charges the adverti
     expect Checkout.ring_up(file, plan.store, baskets)
       == baskets.map(basket => model_price(plan.offers, basket))
   }
+}
+
+test "days are joined across a withdrawal wherever they come out the same" {
+  plan = juice_plan([
+    offer(1, percent_off(10), [grape, lime], 1, 20),
+    offer(2, pay_for(3, 2), [orange, grape], 5, 9),
+    offer(3, special(1.00), [grape], 10, 12),
+    offer(4, percent_off(5), [lime], 1, 20),
+    offer(5, percent_off(5), [mango], 7, 7),
+  ])
+  schedule = of(plan, Set.of([(1, 2)]))
+  expect schedule.groups.filter(each => each.offer == 1) == [
+    group(1, percent_off(10), [grape, lime], 1, 4),
+    group(1, percent_off(10), [lime], 5, 12),
+    group(1, percent_off(10), [grape, lime], 13, 20),
+  ]
+  expect schedule.withdrawn
+    == [during(5, 9, Withdrawal { offer: 0, winner: 1, part: :products([grape]) })]
+  expect schedule.dropped == [during(1, 20, Dropped { offer: 3, beaten_by: [0] })]
+}
+
+test "with decisions, the checkout charges the prices of what's left, or an undecided conflict remains" (
+  seed: u64,
+) {
+  plan = crowded_plan(seed, days: 3)
+  decided = random_decisions(plan, seed)
+  schedule = of(plan, decided)
+  for found in schedule.conflicts {
+    (one, other) =
+      (plan.offers[found.value.first.offer].id, plan.offers[found.value.second.offer].id)
+    expect not decided.has((one, other)) and not decided.has((other, one))
+  }
+
+  if not schedule.conflicts.is_empty() { return }
+
+  file = file_format.encode(plan.store, schedule.groups)
+  for day in 0..=4 {
+    left = model_rounds(plan, march(day), decided).left
+    baskets = all_baskets(plan, march(day), most_units: largest_crowded_set)
+    expect Checkout.ring_up(file, plan.store, baskets)
+      == baskets.map(basket => model_price(left, basket))
+  }
+}
+
+test "decisions about offers that never conflict change nothing" (seed: u64) {
+  plan = crowded_plan(seed, days: 3)
+  as_planned = of(plan)
+  met = as_planned.conflicts.map(found => {
+    decisions.pair(
+      plan.offers[found.value.first.offer].id,
+      plan.offers[found.value.second.offer].id,
+    )
+  })
+
+  idle = random_decisions(plan, seed)
+    .keys()
+    .filter(((loser, winner)) => not met.has(decisions.pair(loser, winner)))
+  expect of(plan, Set.of(idle)) == as_planned
 }
