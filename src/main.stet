@@ -130,7 +130,7 @@ fn save(out: Path, stores: [Finished]) {
 
     for report in Report.all {
       folder.add_file("{report.name}.csv", fill: add => {
-        add(report.header())
+        add(reports.header(report.columns))
         for done in stores { add(done.rows[Int(report)]) }
       })
     }

@@ -16,6 +16,14 @@ pub type Verdict =
   | undecided(TooTangled, plain: List<Dated<Conflict>>)
   | refused(Refusal)
 
+// The conflicts that are reported.
+pub fn Verdict.conflicts(self) -> [Dated<Conflict>] {
+  match self {
+    :in_conflict(found) | :undecided(_, found) => found
+    :released(..) | :refused(_) => []
+  }
+}
+
 pub data Outcome {
   verdict: Verdict,
   dropped: List<Dated<Dropped>>,

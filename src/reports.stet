@@ -3,7 +3,7 @@
 import csv
 import ./checkout { Line }
 import ./conflicts { Conflict }
-import ./deals { Product }
+import ./deals { OfferId, Product }
 import ./notation { amount_text, items_text }
 import ./outcome { Outcome, Verdict }
 import ./plan { OfferIndex, Plan }
@@ -17,21 +17,20 @@ pub table Report | columns: Str {
   mismatches     | "store date items contents advertised charged"
 }
 
-type Names = Map<Product, Text>
-type Row = List<Text>
+pub type Names = Map<Product, Text>
+pub type Row = List<Text>
 
 // Excel needs the byte-order mark to read accents.
-pub fn Report.header(self) -> Text {
-  "\u{feff}" + csv_text([@columns.words().map(word => copy word)])
+pub fn header(columns: Str) -> Text {
+  "\u{feff}" + csv_text([columns.words().map(word => copy word)])
 }
 
 pub fn Report.rows(self, plan: Plan, names: Names, outcome: Outcome) -> Text {
   rows: List<Row> = match (self, outcome.verdict) {
     (:dropped, _) => outcome.dropped.map(dropped => dropped_row(plan, dropped))
-    (:conflicts, :in_conflict(found) | :undecided(_, found)) =>
-      found.flat_map(one => conflict_rows(plan, names, one))
+    (:conflicts, _) => outcome.verdict.conflicts().flat_map(one => conflict_rows(plan, names, one))
     (:mismatches, :refused(:mispriced(found))) => found.map(one => mismatch_row(plan, names, one))
-    (:conflicts | :mismatches, _) => []
+    (:mismatches, _) => []
   }
 
   csv_text(rows)
@@ -68,7 +67,7 @@ fn conflict_count(found: [Dated<Conflict>]) -> Text {
   "{found.size.with_noun("conflict", "conflicts")}, see conflicts.csv"
 }
 
-fn csv_text(rows: [Row]) -> Text {
+pub fn csv_text(rows: [Row]) -> Text {
   var writer = csv.Writer.for_people(';')
   for row in rows { writer.write_row(row) }
   writer.take_text()
@@ -125,12 +124,16 @@ fn when_and_where(plan: Plan, period: Period) -> Row {
   ["{plan.store}", "{period.first}", "{period.last}"]
 }
 
-fn label(plan: Plan, at: OfferIndex) -> Text { "{plan.offers[at].id} ({plan.offers[at].name})" }
+fn label(plan: Plan, at: OfferIndex) -> Text {
+  offer_label(plan.offers[at].id, plan.offers[at].name)
+}
+
+pub fn offer_label(id: OfferId, name: Str) -> Text { "{id} ({name})" }
 
 fn contents(names: Names, lines: [Line]) -> Text {
   lines.map(line => "{line.count} {name_of(names, line.product)}").join(" + ")
 }
 
-fn name_of(names: Names, product: Product) -> Text {
+pub fn name_of(names: Names, product: Product) -> Text {
   names.get(product) else panic("every product with a price has a name")
 }

@@ -1,0 +1,80 @@
+import csv
+import ./decisions
+
+// Store 3 sells no grape. Store 10 comes after store 2, and offer 10 after offer 9.
+const price_list = """
+  store;product;name;price
+  10;11;Laranja;6,00
+  10;12;Uva;8,00
+  10;9;Manga;7,00
+  2;12;Uva;8,00
+  2;11;Laranja;6,00
+  2;9;Manga;7,00
+  3;11;Laranja;6,00
+  3;9;Manga;7,00
+  """
+
+// The rows of decisions.csv and withdrawn.csv.
+fn rows_for(offers: Str, decided: Str) -> (List<Text>, List<Text>) {
+  prices = input.prices(price_list)
+  listings = input.offers("offer;name;deal;products;stores;from;to\n{offers}", prices)
+  given = input.decision_rows("first;second;gives_way\n{decided}", listings)
+  stores = prices.shelves.keys().sorted().map(store => {
+    plan = input.plan_for(store, prices, listings)
+    findings(plan, outcome.of(plan, [], decisions.decided(given)))
+  })
+
+  table = decisions_text(given, stores, listings)
+  expect input.decision_rows(table, listings).first_items(given.size) == given
+  (rows_in(table), rows_in(withdrawn_text(stores, listings, prices.names)))
+}
+
+fn rows_in(text: Str) -> List<Text> { csv.rows(text, ';')[1..].map(cells => cells.join(";")) }
+
+const juices = """
+  30;Sucos;3 for 2;12 11 9;all;1/3/2027;20/3/2027
+  10;Uva;10% off;12;all;1/3/2027;2/3/2027
+  9;"Laranja; ""doce""!";10% off;11;10 3;3/3/2027;4/3/2027
+  40;Tudo;10% off;12 11 9;all;5/3/2027;9/3/2027
+  """
+
+test "the given pairs come first as they were, and the other conflicts follow in order" {
+  expect rows_for(juices, "").0
+    == [`9;Laranja; "doce"!;30;Sucos;3 10;`, "10;Uva;30;Sucos;2 10;", "30;Sucos;40;Tudo;2 3 10;"]
+  expect rows_for(juices, "40;30;\n30;10;10\n40;10;40").0 == [
+    "40;Tudo;30;Sucos;2 3 10;",
+    "30;Sucos;10;Uva;;10",
+    "40;Tudo;10;Uva;;40",
+    `9;Laranja; "doce"!;30;Sucos;3 10;`,
+  ]
+}
+
+test "stores share a row if they lose the same products, even if they're held" {
+  expect rows_for(juices, "30;40;40\n10;30;10").1 == [
+    "10 (Uva);30 (Sucos);2 10;2027-03-01;2027-03-02;12 (Uva)",
+    "40 (Tudo);30 (Sucos);2 10;2027-03-05;2027-03-09;9 (Manga), 11 (Laranja), 12 (Uva)",
+    "40 (Tudo);30 (Sucos);3;2027-03-05;2027-03-09;9 (Manga), 11 (Laranja)",
+  ]
+}
+
+test "a mix-and-match has one row for all stores, whichever of its products they sell" {
+  expect rows_for(juices, "30;40;30\n10;30;30\n9;30;30").1 == [
+    `30 (Sucos);9 (Laranja; "doce"!);3 10;2027-03-03;2027-03-04;all`,
+    "30 (Sucos);10 (Uva);2 10;2027-03-01;2027-03-02;all",
+    "30 (Sucos);40 (Tudo);2 3 10;2027-03-05;2027-03-09;all",
+  ]
+}
+
+test "days are joined within a store before stores are, and not over a gap" {
+  offers = """
+    1;Sucos;3 for 2;11 9;all;1/3/2027;9/3/2027
+    2;Laranja;10% off;11;all;1/3/2027;9/3/2027
+    3;Metade;50% off;11 9;2;4/3/2027;5/3/2027
+    4;Uva;10% off;12;10;4/3/2027;5/3/2027
+    """
+  expect rows_for(offers, "1;2;2").1 == [
+    "2 (Laranja);1 (Sucos);2;2027-03-01;2027-03-03;11 (Laranja)",
+    "2 (Laranja);1 (Sucos);3 10;2027-03-01;2027-03-09;11 (Laranja)",
+    "2 (Laranja);1 (Sucos);2;2027-03-06;2027-03-09;11 (Laranja)",
+  ]
+}
