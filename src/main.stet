@@ -1,4 +1,4 @@
-// promo write PRICES OFFERS OUT [--baskets FILE]
+// promo write PRICES OFFERS OUT [--baskets FILE] [--decisions FILE]
 // promo price PRICES FILE --store N --date DATE --items ITEMS
 //
 // Turns head office's overlapping offers into a promotion file for each store's checkouts.
@@ -7,9 +7,11 @@ import cores
 import file_trees
 import io
 import system
+import ./chain_reports { Findings }
 import ./characters { hint, with_ordinary_spaces }
 import ./checkout { Basket, Checkout, Line }
 import ./deals { Reais, Store }
+import ./decisions { Decided, Decision }
 import ./input { Listing, Prices }
 import ./notation
 import ./outcome
@@ -30,10 +32,11 @@ type Command =
   | price(RingUp)  // print what a checkout charges for a basket
 
 data Write {
-  prices: cli.File,    // each store's shelf prices, as CSV
-  offers: cli.File,    // the planned offers, as CSV
-  out: cli.File,       // a new folder for the files and reports
-  baskets: cli.File?,  // more test baskets with their advertised prices, as CSV
+  prices: cli.File,      // each store's shelf prices, as CSV
+  offers: cli.File,      // the planned offers, as CSV
+  out: cli.File,         // a new folder for the files and reports
+  baskets: cli.File?,    // more test baskets with their advertised prices, as CSV
+  decisions: cli.File?,  // which offer gives way where two conflict, as CSV
 }
 
 data RingUp {
@@ -47,7 +50,11 @@ data RingUp {
 Options is cli.Cli { command as "COMMAND" }
 
 Write is cli.Cli {
-  prices as "PRICES", offers as "OFFERS", out as "OUT", baskets as "--baskets FILE"
+  prices as "PRICES",
+  offers as "OFFERS",
+  out as "OUT",
+  baskets as "--baskets FILE",
+  decisions as "--decisions FILE"
 }
 
 RingUp is cli.Cli {
@@ -57,13 +64,19 @@ RingUp is cli.Cli {
 type Failure = bad_input(Text) | write_failed(Text)
 
 // All that's kept of a store once it's done. `rows` has the text for each of Report.all.
-type Finished { store: Store, release: Release?, summary: Text, rows: List<Text> }
+type Finished {
+  store: Store,
+  release: Release?,
+  summary: Text,
+  rows: List<Text>,
+  findings: Findings,
+}
 
 // Returns whether every store's file was released.
 fn write(options: Write) -> Bool {
   // Nothing is saved unless there's a price and an offer. An empty export would otherwise pass as a
   // success, or end every store's promotions.
-  claim before save(_, _) {
+  claim before save(_, _, _, _) {
     (any input.prices(_) returned known { not known.shelves.is_empty() })
       and (any input.offers(_, _) returned listed { not listed.is_empty() })
   }
@@ -78,10 +91,20 @@ fn write(options: Write) -> Bool {
     none => Map<Store, List<TestBasket>>()
   }
 
-  stores =
-    cores.map(prices.shelves.keys().sorted(), store => { finish(store, prices, listings, given) })
+  pairs = match options.decisions {
+    some(file) => read_table(file, text => input.decision_rows(text, listings))
+    none => List<Decision>()
+  }
 
-  save(options.out.path(), stores) catch e {
+  decided = decisions.decided(pairs)
+  stores = cores.map(prices.shelves.keys().sorted(), store => {
+    finish(store, prices, listings, given, decided)
+  })
+
+  findings = stores.map(done => done.findings)
+  to_decide = chain_reports.decisions_text(pairs, findings, listings)
+  withdrawn = chain_reports.withdrawn_text(findings, listings, prices.names)
+  save(options.out.path(), stores, to_decide, withdrawn) catch e {
     fail Failure.write_failed("can't create {options.out}: {e}")
   }
 
@@ -94,6 +117,7 @@ fn finish(
   prices: Prices,
   listings: [Listing],
   given: Map<Store, List<TestBasket>>,
+  decided: Decided,
 ) -> Finished {
   // A store's file was approved for that store's plan, with all of head office's baskets for it.
   // Nobody pays more for what its groups leave out.
@@ -109,18 +133,19 @@ fn finish(
   }
 
   plan = input.plan_for(store, prices, listings)
-  ended = outcome.of(plan, given.get(store) else [])
+  ended = outcome.of(plan, given.get(store) else [], decided)
   Finished {
     store,
     release: if ended.verdict is :released(approved, _) { approved } else { none },
     summary: reports.summary(plan, ended.verdict),
     rows: Report.all.map(report => report.rows(plan, prices.names, ended)),
+    findings: chain_reports.findings(plan, ended),
   }
 }
 
 // The folder appears whole or not at all. It has to be new, so that a store that's held now can't
 // be left with a file from an earlier run.
-fn save(out: Path, stores: [Finished]) {
+fn save(out: Path, stores: [Finished], to_decide: Str, withdrawn: Str) {
   options = system.TreeOptions { max_total_bytes: Size.largest(), mode: 0o666 }
   file_trees.save_tree_with(out, options, (edit folder) => {
     for done in stores {
@@ -134,6 +159,9 @@ fn save(out: Path, stores: [Finished]) {
         for done in stores { add(done.rows[Int(report)]) }
       })
     }
+
+    folder.add_file("decisions.csv", fill: add => add(to_decide))
+    folder.add_file("withdrawn.csv", fill: add => add(withdrawn))
   })
 }
 

@@ -44,6 +44,10 @@ test "every store gets a file" with scenarios {
     ]
     expect lines_of("out/dropped.csv") == ["store;from;to;offer;reason"]
     expect read_file("out/dropped.csv")?.starts_with("\u{feff}") == true
+    expect read_file("out/decisions.csv")
+      == "\u{feff}first;first_name;second;second_name;held;gives_way\r\n"
+    expect read_file("out/withdrawn.csv")
+      == "\u{feff}offer;gives_way_to;stores;from;to;products\r\n"
   })
 }
 
@@ -235,5 +239,112 @@ test "a basket isn't priced from just the last of a repeated option" with scenar
     result = price(1, "7/3/2027", "2x12 {option} {value}")
     expect result.stdout == ""
     expect result.exit_code == 2 and result.stderr.contains("{option} was given twice")
+  })
+}
+
+const store_1 = "store;product;name;price\n1;11;Laranja;6,00\n1;12;Uva;8,00\n1;21;Café;18,90\n"
+const both_stores = store_1 + "2;11;Laranja;6,00\n2;12;Uva;8,00\n2;21;Café;18,90\n"
+
+// Writes the tables, which are given without their headings, and runs the command on them.
+fn decide(prices: Str, offers: Str, decided: Str, baskets: Str = "") -> CommandResult {
+  write_file("prices", prices)
+  write_file("offers", "offer;name;deal;products;stores;from;to\n{offers}")
+  write_file("decided", "first;second;gives_way\n{decided}")
+  write_file("leaflet", "store;date;items;advertised\n{baskets}")
+  run_command("write prices offers out --decisions decided --baskets leaflet")
+}
+
+const juice_and_week = """
+  101;Sucos;3 for 2;11 12;1 2;01/03/2027;14/03/2027
+  102;Semana;10% off;12 21;2;08/03/2027;21/03/2027
+  """
+
+test "a discount gives way on the shared product and days, in the store where it conflicts"
+    with scenarios {
+  with_tool(() => {
+    baskets = "2;08/03/2027;2x11 12;14,00\n2;15/03/2027;12;7,20"
+    expect decide(both_stores, juice_and_week, "101;102;102", baskets) == CommandResult {
+      stdout: "store 1: released, with 1 group and 32 test baskets\n"
+        + "store 2: released, with 3 groups and 1 withdrawal, see withdrawn.csv\n",
+    }
+
+    expect lines_of("out/withdrawn.csv")[1..]
+      == ["102 (Semana);101 (Sucos);2;2027-03-08;2027-03-14;12 (Uva)"]
+    expect run_command(
+      "price prices out/store-0002.prm --store 2 --date 14/03/2027 --items 12\u{a0}21"
+    ) == CommandResult { stdout: "R$ 25,01\n" }
+  })
+}
+
+test "a leaflet that still promises what's withdrawn holds its store" with scenarios {
+  with_tool(() => {
+    expect decide(both_stores, juice_and_week, "101;102;102", "2;08/03/2027;12;7,20")
+      == CommandResult {
+        exit_code: 1,
+        stdout: "store 1: released, with 1 group and 32 test baskets\n"
+          + "store 2: HELD for 1 mispriced basket, see mismatches.csv\n",
+      }
+
+    expect lines_of("out/withdrawn.csv").size == 2
+  })
+}
+
+const three_offers = """
+  101;Sucos;3 for 2;11 12;1;01/03/2027;21/03/2027
+  102;Uva;10% off;12;1;08/03/2027;14/03/2027
+  103;Laranja;R$ 5,00;11;1;08/03/2027;17/03/2027
+  """
+
+test "an offer doesn't give way to one that's withdrawn itself" with scenarios {
+  with_tool(() => {
+    decided = each("101;103;103\n102;101;101", "101;102;101\n103;101;103")
+    baskets = "1;07/03/2027;2x11 12;14,00\n1;15/03/2027;4x11;18,00"
+    expect decide(store_1, three_offers, decided, baskets) == CommandResult {
+      stdout: "store 1: released, with 4 groups and 2 withdrawals, see withdrawn.csv\n",
+    }
+
+    expect lines_of("out/withdrawn.csv")[1..] == [
+      "101 (Sucos);102 (Uva);1;2027-03-08;2027-03-14;all",
+      "103 (Laranja);101 (Sucos);1;2027-03-15;2027-03-17;11 (Laranja)",
+    ]
+    expect price(1, "10/03/2027", "3x11\u{a0}12") == CommandResult { stdout: "R$ 22,20\n" }
+  })
+}
+
+test "a circle of decisions writes nothing" with scenarios {
+  with_tool(() => {
+    circle = "101 gives way to 102, which gives way to 103, which gives way to 101"
+    expect decide(store_1, three_offers, "101;102;101\n102;103;102\n101;103;103")
+      == refused("decided: the decisions form a circle: {circle}")
+    expect read_file("out/decisions.csv") is none
+  })
+}
+
+test "a new conflict holds its store, until decisions.csv is filled in and passed back"
+    with scenarios {
+  offers = """
+    101;Sucos;3 for 2;11 12;1 2;01/03/2027;14/03/2027
+    102;Uva pela metade;50% off;12;1 2;08/03/2027;14/03/2027
+    103;Uva;10% off;12;1;10/03/2027;12/03/2027
+    104;Laranja pela metade;50% off;11;2;08/03/2027;14/03/2027
+    """
+  store_2 = "store 2: released, with 3 groups and 48 test baskets\n"
+  held = CommandResult {
+    exit_code: 1,
+    stdout: "store 1: HELD for 1 conflict, see conflicts.csv\n{store_2}",
+  }
+
+  with_tool(() => {
+    expect decide(both_stores, offers, "101;102;102") == held
+    expect lines_of("out/decisions.csv")[1..]
+      == ["101;Sucos;102;Uva pela metade;;102", "101;Sucos;103;Uva;1;"]
+
+    expect run_command("write prices offers again --decisions out/decisions.csv") == held
+    expect read_file("again/decisions.csv") == read_file("out/decisions.csv")
+
+    write_file("filled", lines_of("out/decisions.csv").join("\n") + "103")
+    expect run_command("write prices offers done --decisions filled") == CommandResult {
+      stdout: "store 1: released, with 1 group and 2 withdrawals, see withdrawn.csv\n{store_2}",
+    }
   })
 }

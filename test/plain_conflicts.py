@@ -40,7 +40,10 @@ def conflicts(folder, offers, count):
         with open(f"{folder}/{name}", encoding="utf-8") as report:
             rows[name] = [";".join(row) for row in csv.reader(report, delimiter=";")][1:]
     found = rows.pop("conflicts.csv")
-    assert rows == {"dropped.csv": [], "mismatches.csv": []} and len(found) == 2 * count
+    pairs = {tuple(sorted(int(offer.split()[0]) for offer in row.split(";")[3:5])) for row in found}
+    to_decide = [row.split(";") for row in rows.pop("decisions.csv")]
+    assert [(int(row[0]), int(row[2]), row[4:]) for row in to_decide] == [(*pair, ["1", ""]) for pair in sorted(pairs)]
+    assert rows == {"dropped.csv": [], "mismatches.csv": [], "withdrawn.csv": []} and len(found) == 2 * count
     return found
 
 
