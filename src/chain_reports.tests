@@ -1,5 +1,7 @@
 import csv
 import ./decisions
+import ./model { crowded_plan, model_rounds, random_decisions }
+import ./samples { march }
 
 // Store 3 sells no grape. Store 10 comes after store 2, and offer 10 after offer 9.
 const price_list = """
@@ -77,4 +79,24 @@ test "days are joined within a store before stores are, and not over a gap" {
     "2 (Laranja);1 (Sucos);3 10;2027-03-01;2027-03-09;11 (Laranja)",
     "2 (Laranja);1 (Sucos);2;2027-03-06;2027-03-09;11 (Laranja)",
   ]
+}
+
+test "withdrawn.csv has just what the model withdraws, on just those days" (seed: u64) {
+  plan = crowded_plan(seed, days: 4)
+  decided = random_decisions(plan, seed)
+  listings = plan.offers.map(offer => Listing { offer, stores: Set.of([plan.store]) })
+  names: Names = Map.of(plan.shelf.keys(), product => (product, "x"))
+  text = withdrawn_text([findings(plan, outcome.of(plan, [], decided))], listings, names)
+  rows = csv.rows(text, ';')[1..].map(cells => copy cells)
+  for day in 0..=5 {
+    lost = model_rounds(plan, march(day), decided).lost
+    expected = lost.group_by(one => (one.0, one.1)).map(((loser, winner), own) => {
+      is_mix = plan.offers.any(each => each.id == loser and each.deal is :mix(_))
+      products = own.map(one => one.2).sorted().map(product => "{product} (x)").join(", ")
+      "{loser} (offer {loser});{winner} (offer {winner});{if is_mix { "all" } else { products }}"
+    })
+
+    shown = rows.filter(cells => cells[3] <= "{march(day)}" <= cells[4])
+    expect shown.map(cells => "{cells[0]};{cells[1]};{cells[5]}").sorted() == expected.sorted()
+  }
 }
