@@ -6,8 +6,8 @@ import ./input { Listing }
 import ./outcome { Outcome }
 import ./plan { Plan }
 import ./reports { Names, Row, csv_text, name_of, offer_label }
-import ./schedule { Period }
-import ./withdrawals { Part }
+import ./schedule { Dated, Period }
+import ./withdrawals { Part, Withdrawal }
 
 // What one store adds to these reports. It has offers' numbers, since their positions differ from
 // store to store.
@@ -15,6 +15,8 @@ pub data Findings { store: Store, held_by: Set<Pair>, corrections: List<Correcti
 pub data Correction { offer: OfferId, winner: OfferId, period: Period, part: Part }
 
 pub fn findings(plan: Plan, ended: Outcome) -> Findings {
+  claim result.store == plan.store and are_corrections(result.corrections, plan, ended.withdrawn)
+
   Findings {
     store: plan.store,
     held_by: Set.of(ended.verdict.conflicts().map(found => {
@@ -26,6 +28,18 @@ pub fn findings(plan: Plan, ended: Outcome) -> Findings {
       period: one.period,
       part: one.value.part,
     }),
+  }
+}
+
+pub spec fn are_corrections(
+  corrections: [Correction],
+  plan: Plan,
+  withdrawn: [Dated<Withdrawal>],
+) -> Bool {
+  corrections.size == withdrawn.size and every at, one in withdrawn {
+    plan.offers.get(one.value.offer)?.id == corrections[at].offer
+      and plan.offers.get(one.value.winner)?.id == corrections[at].winner
+      and (one.period, one.value.part) == (corrections[at].period, corrections[at].part)
   }
 }
 

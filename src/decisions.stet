@@ -11,6 +11,16 @@ pub data Decision { first: OfferId, second: OfferId, gives_way: OfferId? }
 pub type Decided = Set<(OfferId, OfferId)>
 
 pub fn decided(rows: [Decision]) -> Decided {
+  claim every loser: OfferId {
+    every winner: OfferId {
+      result.has((loser, winner)) == any row in rows {
+        row.gives_way == loser
+          and ((row.first, row.second) == (loser, winner)
+            or (row.second, row.first) == (loser, winner))
+      }
+    }
+  }
+
   Set.of(rows.filter_map(row => {
     loser = try row.gives_way
     (loser, if loser == row.first { row.second } else { row.first })

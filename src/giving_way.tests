@@ -4,7 +4,7 @@ import ./plan { Offer }
 import ./samples {
   grape, juice_plan, lime, mango, march, offer, orange, pay_for, percent_off, special,
 }
-import ./settle { Dropped, Needed }
+import ./settle { Dropped }
 
 // Each decision has the offer that gives way, and then the winner.
 fn judged(offers: [Offer], decided: [(OfferId, OfferId)]) -> Judged {

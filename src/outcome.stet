@@ -32,17 +32,20 @@ pub data Outcome {
 
 // `given` has head office's own test baskets for the store.
 pub fn of(plan: Plan, given: [TestBasket], decided: Decided = Set()) -> Outcome {
-  // A file is only released if it was approved for this plan, with all of these baskets. Nobody
-  // pays more for what its groups leave out.
+  // A file is only released if it was approved for this plan, with all of these baskets and
+  // just the withdrawals that are reported. Nobody pays more for what else its groups leave out.
   claim if result.verdict is :released(file, _) {
-    any release.approve(judged, groups, baskets) returned approved {
+    any release.approve(judged, groups, baskets, withdrawn) returned approved {
       approved == file
         and identical(judged, plan)
         and baskets == given
-        and schedule.keeps_discounts(plan, groups)
-        and schedule.keeps_mixes(plan, groups)
+        and withdrawn == result.withdrawn
+        and schedule.keeps_prices(plan, withdrawn, groups)
     }
   }
+
+  // Nothing is withdrawn without a decision, in a held store either.
+  claim schedule.are_called_for(plan, decided, result.withdrawn)
 
   planned = schedule.of(plan, decided) catch e {
     plain = schedule.plain_conflicts_of(plan)

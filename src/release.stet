@@ -47,6 +47,11 @@ pub fn approve(
     }
   }
 
+  // No group has a product on a day that it was withdrawn from that offer.
+  claim if succeeds {
+    every group in groups { leaves_out(group, plan, withdrawn) }
+  }
+
   // The checkout has read these very bytes, and charged the advertised price for every one of head
   // office's baskets and every generated one.
   claim if succeeds {
@@ -180,8 +185,20 @@ fn is_as_offered(group: Group, offer: Offer) -> Bool {
     and (offer.deal is not :mix(_) or products.has_all(offer.products))
 }
 
+pub spec fn leaves_out(group: Group, plan: Plan, withdrawn: [Dated<Withdrawal>]) -> Bool {
+  every one in withdrawn {
+    if plan.offers.get(one.value.offer)?.id == group.offer {
+      one.period.last < group.first
+        or group.last < one.period.first
+        or every product in group.products { not one.value.part.covers(product) }
+    }
+  }
+}
+
 // Whether a group gives a deal on a product and a day that its offer was withdrawn from.
 fn has_withdrawn(group: Group, plan: Plan, withdrawn: [Dated<Withdrawal>]) -> Bool {
+  claim result or leaves_out(group, plan, withdrawn)
+
   own = withdrawn.filter(one => {
     one.period.first <= group.last
       and group.first <= one.period.last

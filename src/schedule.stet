@@ -7,6 +7,7 @@ import time
 import ./advertised { runs }
 import ./checkout { Group }
 import ./conflicts { Conflict }
+import ./deals { Product }
 import ./decisions { Decided }
 import ./giving_way
 import ./plain_conflicts
@@ -14,7 +15,7 @@ import ./plan { Offer, OfferIndex, Plan }
 import ./proofs/buying { match_in_turn, more_offers_match }
 import ./receipts { are_matched }
 import ./settle { Dropped, Needed, discounted, is_kept }
-import ./withdrawals { Withdrawal }
+import ./withdrawals { Withdrawal, has_same_terms, is_left, is_left_on, takes, takes_on }
 
 pub data Period { first: time.Date, last: time.Date } where first <= last
 pub data Dated<T> { period: Period, value: T }
@@ -31,26 +32,41 @@ pub data Schedule {
 }
 
 pub fn of(plan: Plan, decided: Decided = Set()) -> Schedule {
-  // Nobody pays more for a discount that's dropped or split. On any day that it saves something on
-  // a product, that product is in a group whose discount saves as much.
-  claim if succeeds { keeps_discounts(plan, result.groups) }
+  // On every day, nobody pays more than the plan promises, less that day's withdrawals.
+  claim if succeeds { keeps_prices(plan, result.withdrawn, result.groups) }
 
-  // Nobody pays more for a mix-and-match that's dropped, on any day and for any basket.
-  claim if succeeds { keeps_mixes(plan, result.groups) }
+  // On each of its days, a withdrawal was decided, and is of products that its winner wants too.
+  claim if succeeds { are_called_for(plan, decided, result.withdrawn) }
 
   var needed = Timeline<Needed> {}, dropped = Timeline<Dropped> {}, clashing = Timeline<Conflict> {}
   var withdrawn = Timeline<Withdrawal> {}
   stretches = periods(plan.offers)
+  spec var lefts: [Plan] = []
   for at, period in stretches {
-    invariant every done in 0..at { has_discounts(plan, needed.entries, stretches[done]) }
-    invariant every done in 0..at { has_mixes(plan, needed.entries, stretches[done]) }
+    invariant lefts.size == at
+    invariant every done in 0..at { has_discounts(lefts[done], needed.entries, stretches[done]) }
+    invariant every done in 0..at { has_mixes(lefts[done], needed.entries, stretches[done]) }
+    invariant every done in 0..at {
+      is_left_during(lefts[done], plan, withdrawn.entries, stretches[done])
+    }
+
+    invariant are_within(withdrawn.entries, stretches[..at])
+    invariant are_called_for(plan, decided, withdrawn.entries)
 
     judged = giving_way.judge(plan, period.first, decided)
     left = if judged.left is some(smaller) { smaller } else { plan }
     clashing.add(period, conflicts.explain(left, judged.day))
     needed.add(period, judged.day.needed)
     dropped.add(period, judged.day.dropped)
+    spec earlier = withdrawn.entries
     withdrawn.add(period, judged.withdrawn)
+    proof period_is_added(
+      plan, stretches, at, lefts, left, judged.withdrawn, earlier, withdrawn.entries,
+    )
+    proof period_is_called_for(plan, decided, period, judged.withdrawn, earlier, withdrawn.entries)
+    prove has_discounts(left, needed.entries, period)
+    prove is_recorded(left, needed.entries, period, judged.day.needed)
+    spec lefts = lefts + [left]
   }
 
   groups = needed.entries.map(entry => Group {
@@ -61,7 +77,7 @@ pub fn of(plan: Plan, decided: Decided = Set()) -> Schedule {
     products: entry.value.products,
   })
 
-  proof every_day_keeps_mixes(plan, stretches, needed.entries, groups)
+  proof every_day_keeps_prices(plan, stretches, lefts, needed.entries, withdrawn.entries, groups)
 
   Schedule {
     groups,
@@ -81,12 +97,37 @@ pub fn plain_conflicts_of(plan: Plan) -> List<Dated<Conflict>> {
   clashing.entries
 }
 
+pub spec fn are_called_for(plan: Plan, decided: Decided, withdrawn: [Dated<Withdrawal>]) -> Bool {
+  every one in withdrawn {
+    every day: time.Date {
+      if one.period.first <= day <= one.period.last {
+        giving_way.is_called_for(plan, day, decided, one.value)
+      }
+    }
+  }
+}
+
+pub spec fn keeps_prices(plan: Plan, withdrawn: [Dated<Withdrawal>], groups: [Group]) -> Bool {
+  every day: time.Date { keeps_prices_on(plan, withdrawn, groups, day) }
+}
+
+spec fn keeps_prices_on(
+  plan: Plan,
+  withdrawn: [Dated<Withdrawal>],
+  groups: [Group],
+  day: time.Date,
+) -> Bool {
+  any left: Plan {
+    is_left_on(left, plan, withdrawn, day)
+      and keeps_discounts(left, groups, day)
+      and keeps_mixes(left, groups, day)
+  }
+}
+
 // Whatever a day's offers let a customer buy, they can buy for no more with its discounts and the
 // mix-and-match offers that have a whole group that day.
-pub spec fn keeps_mixes(plan: Plan, groups: [Group]) -> Bool {
-  every day: time.Date {
-    are_matched(plan, at => runs(plan, at, day), at => is_written(plan, groups, day, at))
-  }
+spec fn keeps_mixes(plan: Plan, groups: [Group], day: time.Date) -> Bool {
+  are_matched(plan, at => runs(plan, at, day), at => is_written(plan, groups, day, at))
 }
 
 spec fn is_written(plan: Plan, groups: [Group], day: time.Date, at: OfferIndex) -> Bool {
@@ -98,17 +139,17 @@ spec fn is_written(plan: Plan, groups: [Group], day: time.Date, at: OfferIndex) 
     })
 }
 
-pub spec fn keeps_discounts(plan: Plan, groups: [Group]) -> Bool {
+// If a discount saves something on a product, that product is in a group whose discount saves as
+// much.
+spec fn keeps_discounts(plan: Plan, groups: [Group], day: time.Date) -> Bool {
   every offer in plan.offers {
-    every day: time.Date {
-      every product, shelf in plan.shelf {
-        if discounted(offer, day, product, shelf) is some(price) and price < shelf {
-          any group in groups {
-            group.first <= day <= group.last
-              and group.products.has(product)
-              and group.deal is :discount(kept)
-              and kept.unit_price(shelf) <= price
-          }
+    every product, shelf in plan.shelf {
+      if discounted(offer, day, product, shelf) is some(price) and price < shelf {
+        any group in groups {
+          group.first <= day <= group.last
+            and group.products.has(product)
+            and group.deal is :discount(kept)
+            and kept.unit_price(shelf) <= price
         }
       }
     }
@@ -119,6 +160,7 @@ pub spec fn keeps_discounts(plan: Plan, groups: [Group]) -> Bool {
 // the last date of all has no date after it.
 fn periods(offers: [Offer]) -> List<Period> {
   claim are_periods_of(result, offers)
+  claim are_in_order(result)
 
   var cuts = List<Int>()
   for offer in offers {
@@ -137,6 +179,8 @@ fn periods(offers: [Offer]) -> List<Period> {
 
   var found = List<Period>()
   for at in 1..cuts.size {
+    invariant are_in_order(found)
+    invariant every period in found { period.last.day_number() < cuts[at - 1] }
     invariant every period in found { is_steady(period, offers) }
     invariant every offer in offers {
       every day: time.Date {
@@ -165,10 +209,12 @@ type Timeline<T: Key + Copy + Owned> { entries: List<Dated<T>> = [], latest: Map
 fn Timeline.add(edit self, period: Period, values: [T]) {
   claim every value in values { holds(@entries, value, period) }
   claim grows(old @entries, @entries)
+  claim adds_only(old @entries, @entries, period, values)
 
   for turn, value in values {
     invariant every known, at in @latest { at < @entries.size and @entries[at].value == known }
     invariant every done in 0..turn { holds(@entries, values[done], period) }
+    invariant adds_only(old @entries, @entries, period, values)
 
     if @latest.get(value) is some(at) and @entries[at].period.last.plus_days(1) == period.first {
       @entries[at].period.last = period.last

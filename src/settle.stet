@@ -45,6 +45,11 @@ pub fn day(plan: Plan, date: time.Date) -> Day {
     }
   }
 
+  // A needed offer runs that day, and wants only its own products.
+  claim if succeeds {
+    every wanted in result.needed { is_offered(plan, date, wanted) }
+  }
+
   mixes = selection.of(plan, date)
   settled = arrange(plan, date, mixes)
   if settled.clashes.is_empty() { return settled }
@@ -66,13 +71,18 @@ pub spec fn is_kept(plan: Plan, date: time.Date, needed: [Needed], at: OfferInde
     })
 }
 
+pub spec fn is_offered(plan: Plan, date: time.Date, wanted: Needed) -> Bool {
+  runs(plan, wanted.offer, date)
+    and every product in wanted.products { plan.offers[wanted.offer].products.has(product) }
+}
+
 spec fn is_listed(day: Day, at: OfferIndex) -> Bool {
   (any wanted in day.needed { wanted.offer == at })
     or (any left in day.dropped { left.offer == at })
 }
 
 // If any of the day's discounts saves something on this product, a needed one saves as much.
-spec fn has_best_discount(
+pub spec fn has_best_discount(
   plan: Plan,
   date: time.Date,
   needed: [Needed],
@@ -100,7 +110,7 @@ pub spec fn discounted(offer: Offer, date: time.Date, product: Product, shelf: P
   }
 }
 
-spec fn is_overlap(
+pub spec fn is_overlap(
   needed: [Needed],
   first: OfferIndex,
   second: OfferIndex,
@@ -130,8 +140,11 @@ fn arrange(plan: Plan, date: time.Date, mixes: Kept) -> Day {
     is_overlap(result.needed, clash.first, clash.second, clash.shared)
   }
 
+  claim every wanted in result.needed { is_offered(plan, date, wanted) }
+
   var needed = List<Needed>(), unneeded = List<OfferIndex>()
   for at, offer in plan.offers {
+    invariant every wanted in needed { is_offered(plan, date, wanted) }
     invariant every done in 0..at {
       if plan.offers[done].runs_on(date) {
         (any wanted in needed { wanted.offer == done }) or unneeded.has(done)
@@ -184,6 +197,7 @@ fn arrange(plan: Plan, date: time.Date, mixes: Kept) -> Day {
 
 // A mix-and-match keeps all its products. A discount keeps those for which it's the best.
 pub fn products_for(plan: Plan, date: time.Date, at: OfferIndex) -> List<Product> {
+  claim every product in result { plan.offers[at].products.has(product) }
   claim if plan.is_mix(at) {
     every product in plan.offers[at].products { result.has(product) }
   }

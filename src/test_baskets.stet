@@ -7,7 +7,7 @@ import ./checkout { Basket }
 import ./deals { Product, Reais, SetSize }
 import ./plan { Offer, OfferIndex, Plan }
 import ./schedule { Dated }
-import ./withdrawals { Part, Withdrawal, left_on }
+import ./withdrawals { Part, Withdrawal, is_left_on, left_on }
 
 pub data TestBasket { basket: Basket, advertised: Reais }
 
@@ -16,13 +16,18 @@ pub data TestBasket { basket: Basket, advertised: Reais }
 // goes for what's withdrawn, and each basket expects the price of what's left on its day.
 pub fn generate(plan: Plan, withdrawn: [Dated<Withdrawal>] = []) -> List<TestBasket> {
   claim every tested in result {
-    tested.advertised
-      == advertised.price(left_on(plan, withdrawn, tested.basket.day), tested.basket)
+    any left: Plan {
+      is_left_on(left, plan, withdrawn, tested.basket.day)
+        and tested.advertised == advertised.price(left, tested.basket)
+    }
   }
 
   claim every tested in result { has_shelf_prices(plan, tested.basket) }
   claim every offer in plan.offers { tries_units(result.map(tested => tested.basket), offer) }
   claim every offer in plan.offers { tries_sets(result.map(tested => tested.basket), offer) }
+  claim every one in withdrawn {
+    tries_withdrawal(result.map(tested => tested.basket), plan, one)
+  }
 
   var baskets = single_units(plan)
   for at, offer in plan.offers {
@@ -31,11 +36,45 @@ pub fn generate(plan: Plan, withdrawn: [Dated<Withdrawal>] = []) -> List<TestBas
     baskets.append(ring_of_sets(plan, at))
   }
 
-  if withdrawn.is_empty() { return priced(plan, baskets) }
+  if withdrawn.is_empty() {
+    prove every day: time.Date { is_left_on(plan, plan, withdrawn, day) }
+    return priced(plan, baskets)
+  }
 
   baskets.append(around_withdrawals(plan, withdrawn))
+  priced_by_day(plan, withdrawn, baskets)
+}
+
+fn priced_by_day(
+  plan: Plan,
+  withdrawn: [Dated<Withdrawal>],
+  baskets: [Basket],
+) -> List<TestBasket> {
+  claim every tested in result {
+    any left: Plan {
+      is_left_on(left, plan, withdrawn, tested.basket.day)
+        and tested.advertised == advertised.price(left, tested.basket)
+    }
+  }
+
+  claim every tested in result { baskets.has(tested.basket) }
+  claim every basket in baskets {
+    any tested in result { tested.basket == basket }
+  }
+
   var tests = List<TestBasket>()
-  for day, same_day in baskets.group_by(basket => basket.day) {
+  by_day = baskets.group_by(basket => basket.day)
+  for day, same_day in by_day {
+    invariant every basket in baskets {
+      if not _rest.has(basket.day) {
+        any tested in tests { tested.basket == basket }
+      }
+    }
+
+    prove every basket in baskets {
+      if basket.day == day { same_day.has(basket) }
+    }
+
     tests.append(priced(left_on(plan, withdrawn, day), same_day))
   }
 
@@ -43,6 +82,11 @@ pub fn generate(plan: Plan, withdrawn: [Dated<Withdrawal>] = []) -> List<TestBas
 }
 
 fn priced(plan: Plan, baskets: [Basket]) -> List<TestBasket> {
+  claim result.size == baskets.size
+  claim every at, tested in result {
+    tested.basket == baskets[at] and tested.advertised == advertised.price(plan, tested.basket)
+  }
+
   baskets.map(basket => TestBasket { basket, advertised: advertised.price(plan, basket) })
 }
 
@@ -82,6 +126,26 @@ spec fn tries_sets(baskets: [Basket], offer: Offer) -> Bool {
         has_set(baskets, day, mix.size, products[at], products[(at + 1) % products.size])
       }
     }
+  }
+}
+
+// Each product that's withdrawn is bought alone on each of those days, and in a set too if its
+// offer is a mix-and-match.
+spec fn tries_withdrawal(baskets: [Basket], plan: Plan, one: Dated<Withdrawal>) -> Bool {
+  plan.offers.get(one.value.offer) is some(offer) and every day: time.Date {
+    if is_edge_of(one.period.first, one.period.last, day) {
+      tries_part(baskets, offer, one.value.part, day)
+    }
+  }
+}
+
+spec fn tries_part(baskets: [Basket], offer: Offer, part: Part, day: time.Date) -> Bool {
+  products = if part is :products(lost) { lost } else { offer.products.keys() }
+  every at in 0..products.size {
+    has_unit(baskets, day, products[at])
+      and if offer.deal is :mix(mix) {
+        has_set(baskets, day, mix.size, products[at], products[(at + 1) % products.size])
+      }
   }
 }
 
@@ -192,17 +256,42 @@ fn sets(
 
 // A wide offer may give way to hundreds of winners at once, so it's tried just once for each day.
 fn around_withdrawals(plan: Plan, withdrawn: [Dated<Withdrawal>]) -> List<Basket> {
-  var tries = Set<(OfferIndex, Part, time.Date)>()
-  for one in withdrawn {
-    for day in edge_days(one.period.first, one.period.last) {
-      tries.add((one.value.offer, one.value.part, day))
+  claim every basket in result { has_shelf_prices(plan, basket) }
+  claim every one in withdrawn { tries_withdrawal(result, plan, one) }
+
+  tries = Set.of(withdrawn.flat_map(one => {
+    edge_days(one.period.first, one.period.last).map(day => (one.value.offer, one.value.part, day))
+  })).keys()
+
+  prove every one in withdrawn {
+    every day: time.Date {
+      if is_edge_of(one.period.first, one.period.last, day) {
+        tries.has((one.value.offer, one.value.part, day))
+      }
     }
   }
 
-  tries.keys().flat_map(((at, part, day)) => baskets_of_part(plan, plan.offers[at], part, day))
+  var baskets = List<Basket>()
+  for turn, (at, part, day) in tries {
+    invariant every basket in baskets { has_shelf_prices(plan, basket) }
+    invariant every done in tries[..turn] {
+      plan.offers.get(done.0) is some(offer) and tries_part(baskets, offer, done.1, done.2)
+    }
+
+    baskets.append(baskets_of_part(plan, plan.offers[at], part, day))
+  }
+
+  prove every one in withdrawn {
+    tries.has((one.value.offer, one.value.part, one.period.first))
+  }
+
+  baskets
 }
 
 fn baskets_of_part(plan: Plan, offer: Offer, part: Part, day: time.Date) -> List<Basket> {
+  claim every basket in result { has_shelf_prices(plan, basket) }
+  claim tries_part(result, offer, part, day)
+
   products = if part is :products(lost) { lost } else { offer.products.keys() }
   units = products.map(product => Basket { day, lines: [plan.line(product, 1)] })
   :mix(mix) = offer.deal else return units
