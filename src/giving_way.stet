@@ -40,18 +40,9 @@ pub fn judge(plan: Plan, date: time.Date, decided: Decided) -> Judged {
 
   var day = settle.day(plan, date), left: Plan? = none, withdrawn = List<Withdrawal>()
   loop {
-    invariant is_left(if left is some(now) { now } else { plan }, plan, withdrawn)
-    invariant keeps_prices(if left is some(now) { now } else { plan }, date, day.needed)
-    invariant every clash in day.clashes { is_real(plan, date, clash) }
     invariant every one in withdrawn { is_called_for(plan, date, decided, one) }
     invariant any settle.day(_, settled) returned round {
       settled == date and round.clashes == day.clashes
-    }
-
-    invariant every one in withdrawn {
-      any settle.day(_, settled) returned round {
-        settled == date and have_clashed(round.clashes, one.offer, one.winner)
-      }
     }
 
     due = due_now(plan, day.clashes, decided)

@@ -43,15 +43,13 @@ pub fn of(plan: Plan, decided: Decided = Set()) -> Schedule {
   stretches = periods(plan.offers)
   spec var lefts: [Plan] = []
   for at, period in stretches {
-    invariant lefts.size == at
     invariant every done in 0..at { has_discounts(lefts[done], needed.entries, stretches[done]) }
     invariant every done in 0..at { has_mixes(lefts[done], needed.entries, stretches[done]) }
+
+    // Each period's plan is what the withdrawals so far leave on its days.
     invariant every done in 0..at {
       is_left_during(lefts[done], plan, withdrawn.entries, stretches[done])
     }
-
-    invariant are_within(withdrawn.entries, stretches[..at])
-    invariant are_called_for(plan, decided, withdrawn.entries)
 
     judged = giving_way.judge(plan, period.first, decided)
     left = if judged.left is some(smaller) { smaller } else { plan }
@@ -179,7 +177,6 @@ fn periods(offers: [Offer]) -> List<Period> {
 
   var found = List<Period>()
   for at in 1..cuts.size {
-    invariant are_in_order(found)
     invariant every period in found { period.last.day_number() < cuts[at - 1] }
     invariant every period in found { is_steady(period, offers) }
     invariant every offer in offers {

@@ -36,10 +36,7 @@ pub fn generate(plan: Plan, withdrawn: [Dated<Withdrawal>] = []) -> List<TestBas
     baskets.append(ring_of_sets(plan, at))
   }
 
-  if withdrawn.is_empty() {
-    prove every day: time.Date { is_left_on(plan, plan, withdrawn, day) }
-    return priced(plan, baskets)
-  }
+  if withdrawn.is_empty() { return priced(plan, baskets) }
 
   baskets.append(around_withdrawals(plan, withdrawn))
   priced_by_day(plan, withdrawn, baskets)

@@ -88,8 +88,6 @@ pub fn subtract(plan: Plan, withdrawn: [Withdrawal]) -> Plan {
   by_offer = withdrawn.group_by(one => one.offer)
   var offers = copy plan.offers
   for at in 0..plan.offers.size {
-    invariant offers.size == plan.offers.size
-    invariant every later in at..offers.size { identical(offers[later], plan.offers[later]) }
     invariant every done in 0..at { is_rest(offers[done], plan.offers[done], done, withdrawn) }
 
     if by_offer.get(at) is some(own) {

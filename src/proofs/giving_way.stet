@@ -70,7 +70,6 @@ proof fn settling_is_called_for(
   claim is_called_for(plan, date, decided, one)
 
   if clashes.first_where(clash => settles(plan, decided, clash, one)) is some(clash) {
-    prove is_real(plan, date, clash)
     prove plan.offers[one.offer].products.has(clash.shared[0])
       and plan.offers[one.winner].products.has(clash.shared[0])
   }
@@ -80,6 +79,4 @@ proof fn overlap_is_real(plan: Plan, date: time.Date, needed: [Needed], clash: C
   require every wanted in needed { settle.is_offered(plan, date, wanted) }
   require settle.is_overlap(needed, clash.first, clash.second, clash.shared)
   claim is_real(plan, date, clash)
-
-  prove clash.shared.has(clash.shared[0])
 }

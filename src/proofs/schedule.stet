@@ -158,12 +158,6 @@ proof fn period_is_called_for(
     adds_only(was, now, period, added)
   require every one in added { giving_way.is_called_for(plan, period.first, decided, one) }
   claim are_called_for(plan, decided, now)
-
-  prove every one in added {
-    every day: time.Date {
-      if period.first <= day <= period.last { giving_way.is_called_for(plan, day, decided, one) }
-    }
-  }
 }
 
 spec fn are_groups_of(groups: [Group], plan: Plan, entries: [Dated<Needed>]) -> Bool {
@@ -195,30 +189,12 @@ proof fn every_day_keeps_prices(
   prove every day: time.Date { keeps_prices_on(plan, withdrawn, groups, day) } by {
     if found.find_where(period => period.first <= day <= period.last) is some(at) {
       prove is_left_on(lefts[at], plan, withdrawn, day)
-      prove has_same_terms(lefts[at], plan)
-      prove is_steady(found[at], plan.offers)
       day_keeps_prices(lefts[at], found[at], entries, groups, day)
-      left_keeps_prices(lefts[at], plan, withdrawn, groups, day)
     } else {
       // No offer runs that day.
       prove every offer in plan.offers { not offer.runs_on(day) }
-      more_offers_match(plan, at => runs(plan, at, day), at => is_written(plan, groups, day, at))
-      left_keeps_prices(plan, plan, withdrawn, groups, day)
     }
   }
-}
-
-proof fn left_keeps_prices(
-  left: Plan,
-  plan: Plan,
-  withdrawn: [Dated<Withdrawal>],
-  groups: [Group],
-  day: time.Date,
-) {
-  require is_left_on(left, plan, withdrawn, day),
-    keeps_discounts(left, groups, day),
-    keeps_mixes(left, groups, day)
-  claim keeps_prices_on(plan, withdrawn, groups, day)
 }
 
 proof fn day_keeps_prices(
