@@ -15,7 +15,7 @@ import ./plan { Offer, OfferIndex, Plan }
 import ./proofs/buying { match_in_turn, more_offers_match }
 import ./receipts { are_matched }
 import ./settle { Dropped, Needed, discounted, is_kept }
-import ./withdrawals { Withdrawal, has_same_terms, is_left, is_left_on, takes, takes_on }
+import ./withdrawals { Withdrawal, is_left, is_left_on, takes, takes_on }
 
 pub data Period { first: time.Date, last: time.Date } where first <= last
 pub data Dated<T> { period: Period, value: T }

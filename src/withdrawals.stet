@@ -60,7 +60,7 @@ pub spec fn takes_on(
   }
 }
 
-pub spec fn has_same_terms(left: Plan, plan: Plan) -> Bool {
+spec fn has_same_terms(left: Plan, plan: Plan) -> Bool {
   left.store == plan.store
     and left.shelf == plan.shelf
     and left.offers.size == plan.offers.size

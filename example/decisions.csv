@@ -1,0 +1,2 @@
+first;second;gives_way
+101;102;102
