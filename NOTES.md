@@ -1,7 +1,11 @@
 # Notes
 
 ## Open questions
-None.
+- What should happen to a mix-and-match group that has more products than `--max-products`? The ticket
+  for that option cuts every long group, but a checkout only counts a set within one group. Cut in
+  two, 3 for 2 on juice would charge in full for a basket with juices from both pieces, against
+  rule 2 and SPEC.md. Written whole, it would break rule 13. So for now its store is held, and head
+  office has to shorten the offer or raise the limit.
 
 ## Rules that must always hold
 The advertised plan is what's left of the planned offers after the withdrawals. Rules 1 to 6 are
@@ -23,6 +27,9 @@ about that plan.
     with that winner.
 11. A released file charges exactly what the planned offers promise, less what withdrawn.csv lists.
 12. Where no decision applies, a store's file and report rows are what they'd be with no decisions.
+13. With `--max-products N`, no released file has a group of more than N products.
+14. Without `--max-products`, no group is cut. Cutting changes no price, test basket, conflict,
+    dropped offer or withdrawal.
 
 ## Other rules
 - Overlapping offers don't stack. Each unit takes part in one offer at most.
@@ -49,6 +56,12 @@ about that plan.
   price is rounded down.
 - A group is always one of head office's offers. Offers are never merged, even if their deals match.
 - A discount on single units is split by product, and each product gets its best one.
+- `--max-products` counts the products that a group would have in its store's file, after any
+  withdrawals and after neighboring days are joined. So a long offer that's dropped, or of which the
+  store sells few products, holds nothing back.
+- A mix-and-match group that's too long holds back the whole file of its store, for all dates, and the
+  summary names each such offer once. The store keeps its rows in dropped.csv and withdrawn.csv. A
+  store that has a conflict or is too tangled is only reported for that, since it has no groups yet.
 - An offer is also dropped if several others beat it together, or if it saves nothing.
 - Of two equal offers the earlier row is kept, unless keeping the later one avoids a conflict. If
   that would only trade one conflict for another, the earlier row's is reported.
@@ -76,7 +89,8 @@ about that plan.
 - Shelf prices are taken to hold for all of the plan's dates, so write the files again if they change.
 - Every store in the price list is handled. One with no offers gets a file with no groups.
 - Today's date plays no part, so offers that have ended are written and checked like any others.
-- Head office's baskets aren't rung up for a store that has a conflict, since it has no file.
+- Head office's baskets aren't rung up for a store that has a conflict or a mix-and-match that's too
+  long, since it has no file.
 - Only whole units are sold, and nothing by weight.
 - Reports use semicolons, decimal commas and dates such as 2027-03-31. They call a product by its
   first name in the price list.
