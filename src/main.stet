@@ -123,7 +123,7 @@ fn finish(
   // Nobody pays more for what its groups leave out, but for the withdrawals that go to
   // withdrawn.csv, and those were decided.
   claim if result.release is some(file) {
-    any release.approve(judged, groups, baskets, withdrawn) returned approved {
+    any release.approve(judged, groups, baskets, withdrawn, _) returned approved {
       approved == file
         and approved.store == store
         and identical(judged, input.plan_for(store, prices, listings))

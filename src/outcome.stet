@@ -2,6 +2,7 @@
 
 import ./advantage { TooTangled }
 import ./conflicts { Conflict }
+import ./cutting { MaxProducts }
 import ./decisions { Decided }
 import ./plan { Plan }
 import ./release { Refusal, Release }
@@ -31,11 +32,16 @@ pub data Outcome {
 }
 
 // `given` has head office's own test baskets for the store.
-pub fn of(plan: Plan, given: [TestBasket], decided: Decided = Set()) -> Outcome {
+pub fn of(
+  plan: Plan,
+  given: [TestBasket],
+  decided: Decided = Set(),
+  max_products: MaxProducts? = none,
+) -> Outcome {
   // A file is only released if it was approved for this plan, with all of these baskets and
   // just the withdrawals that are reported. Nobody pays more for what else its groups leave out.
   claim if result.verdict is :released(file, _) {
-    any release.approve(judged, groups, baskets, withdrawn) returned approved {
+    any release.approve(judged, groups, baskets, withdrawn, _) returned approved {
       approved == file
         and identical(judged, plan)
         and baskets == given
@@ -57,9 +63,10 @@ pub fn of(plan: Plan, given: [TestBasket], decided: Decided = Set()) -> Outcome 
     return Outcome { verdict: :in_conflict(planned.conflicts), dropped, withdrawn }
   }
 
-  approved = release.approve(plan, planned.groups, given, withdrawn) catch refusal {
+  groups = cutting.cut(planned.groups, max_products)
+  approved = release.approve(plan, groups, given, withdrawn, max_products) catch refusal {
     return Outcome { verdict: :refused(refusal), dropped, withdrawn }
   }
 
-  Outcome { verdict: :released(approved, planned.groups.size), dropped, withdrawn }
+  Outcome { verdict: :released(approved, groups.size), dropped, withdrawn }
 }

@@ -3,6 +3,7 @@
 
 import time
 import ./checkout { BadFile, Basket, Checkout, Group }
+import ./cutting { MaxProducts }
 import ./deals { OfferId, Product, Reais, Store }
 import ./file_format
 import ./plan { Offer, Plan }
@@ -19,10 +20,12 @@ pub type Release {
 
 pub data Mismatch { expected: TestBasket, charged: Reais }
 
-// Head office's own baskets can be mispriced. Anything else here would be a bug.
+// Head office's own baskets can be mispriced, and a mix-and-match can be too long, since it's never
+// cut. Anything else here would be a bug.
 pub type Refusal =
   | product_in_two_groups
   | not_as_offered
+  | too_long(Set<OfferId>)
   | unreadable(BadFile)
   | mispriced(List<Mismatch>)
 
@@ -33,6 +36,7 @@ pub fn approve(
   groups: [Group],
   given: [TestBasket],
   withdrawn: [Dated<Withdrawal>] = [],
+  max_products: MaxProducts? = none,
 ) -> Release {
   claim if succeeds { result.store == plan.store }
   claim if succeeds { result.file == file_format.encode(plan.store, groups) }
@@ -65,6 +69,12 @@ pub fn approve(
   if not has_one_group_a_day(groups) { fail Refusal.product_in_two_groups }
   if not are_as_offered(groups, plan.offers) { fail Refusal.not_as_offered }
   if groups.any(group => has_withdrawn(group, plan, withdrawn)) { fail Refusal.not_as_offered }
+  if max_products is some(limit) {
+    long = groups.filter(group => group.products.size > limit)
+    if not long.is_empty() {
+      fail Refusal.too_long(Set.of(long.map(group => group.offer)))
+    }
+  }
 
   file = file_format.encode(plan.store, groups)
   tests = given + test_baskets.generate(plan, withdrawn)

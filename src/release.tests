@@ -57,6 +57,22 @@ test "a group can't have what's withdrawn, on any of its days" {
   expect approve(plan, [limes, juice(day, day)], [], no_juice) fails Refusal.not_as_offered
 }
 
+test "a group over the limit is refused, and so is a mix-and-match that was cut to fit" {
+  plan =
+    juice_plan([offer(1, pay_for(3, 2), [orange, grape]), offer(2, percent_off(10), [mango, lime])])
+  whole = [juice(), group(2, percent_off(10), [mango, lime])]
+  _ = approve(plan, whole, [], max_products: 2)
+  expect approve(plan, whole, [], max_products: 1) fails Refusal.too_long(_)
+
+  pieces = [
+    group(1, pay_for(3, 2), [orange]),
+    group(1, pay_for(3, 2), [grape]),
+    group(2, percent_off(10), [mango]),
+    group(2, percent_off(10), [lime]),
+  ]
+  expect approve(plan, pieces, [], max_products: 1) fails Refusal.not_as_offered
+}
+
 test "one centavo either way holds the file back" {
   plan = juice_plan([offer(1, pay_for(3, 2), [orange, grape])])
   three = basket(plan, [(2, orange), (1, grape)])

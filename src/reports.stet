@@ -51,6 +51,13 @@ pub fn summary(plan: Plan, verdict: Verdict) -> Text {
     :refused(:mispriced(found)) => {
       "HELD for {found.size.with_noun("mispriced basket", "mispriced baskets")}, see mismatches.csv"
     }
+    :refused(:too_long(ids)) => {
+      long = plan.offers
+        .filter(offer => ids.has(offer.id))
+        .map(offer => "{offer_label(offer.id, offer.name)} has {offer.products.size} products")
+      count = long.size.with_noun("mix-and-match offer", "mix-and-match offers")
+      "HELD for {count} that can't be cut to --max-products: {long.join(", ")}"
+    }
     :undecided(tangled, plain) => {
       offer = label(plan, tangled.offer)
       held = "HELD: too many overlapping mix-and-match offers to judge offer {offer}"

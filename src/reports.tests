@@ -36,6 +36,30 @@ test "a released store's summary counts its withdrawals" {
     == "released, with 2 groups and 1 withdrawal, see withdrawn.csv"
 }
 
+test "a mix-and-match that's too long holds its store, and is named once" {
+  plan = juice_plan([
+    offer(1, pay_for(3, 2), [orange, grape, mango, 999]),
+    offer(2, percent_off(50), [orange, grape, mango, lime], 3, 4),
+    offer(3, bundle(2, 7.00), [orange, lime], 8, 9),
+  ])
+  uncut = "that can't be cut to --max-products: 1 (offer 1) has 3 products"
+  expect summary(plan, outcome.of(plan, [], max_products: 1).verdict)
+    == "HELD for 2 mix-and-match offers {uncut}, 3 (offer 3) has 2 products"
+  expect summary(plan, outcome.of(plan, [], max_products: 2).verdict)
+    == "HELD for 1 mix-and-match offer {uncut}"
+  expect summary(plan, outcome.of(plan, [], max_products: 3).verdict)
+    .starts_with("released, with 5 groups and")
+}
+
+test "a long mix-and-match that's dropped or withdrawn holds nothing back" {
+  juice = offer(1, pay_for(3, 2), [orange, grape])
+  beaten = juice_plan([juice, offer(2, percent_off(50), [orange, grape])])
+  expect outcome.of(beaten, [], max_products: 1).verdict is :released(_, 2)
+
+  clashing = juice_plan([juice, offer(2, percent_off(10), [grape])])
+  expect outcome.of(clashing, [], Set.of([(1, 2)]), max_products: 1).verdict is :released(_, 1)
+}
+
 test "a tangled store's summary has no count if it has no plain conflict" {
   plan = juice_plan([offer(1, pay_for(3, 2), [orange, grape])])
   expect summary(plan, :undecided(TooTangled { offer: 0 }, []))
