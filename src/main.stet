@@ -1,4 +1,4 @@
-// promo write PRICES OFFERS OUT [--baskets FILE] [--decisions FILE]
+// promo write PRICES OFFERS OUT [--baskets FILE] [--decisions FILE] [--max-products N]
 // promo price PRICES FILE --store N --date DATE --items ITEMS
 //
 // Turns head office's overlapping offers into a promotion file for each store's checkouts.
@@ -10,6 +10,7 @@ import system
 import ./chain_reports { Findings }
 import ./characters { hint, with_ordinary_spaces }
 import ./checkout { Basket, Checkout, Line }
+import ./cutting { MaxProducts }
 import ./deals { Reais, Store }
 import ./decisions { Decided, Decision }
 import ./input { Listing, Prices }
@@ -32,11 +33,12 @@ type Command =
   | price(RingUp)  // print what a checkout charges for a basket
 
 data Write {
-  prices: cli.File,      // each store's shelf prices, as CSV
-  offers: cli.File,      // the planned offers, as CSV
-  out: cli.File,         // a new folder for the files and reports
-  baskets: cli.File?,    // more test baskets with their advertised prices, as CSV
-  decisions: cli.File?,  // which offer gives way where two conflict, as CSV
+  prices: cli.File,            // each store's shelf prices, as CSV
+  offers: cli.File,            // the planned offers, as CSV
+  out: cli.File,               // a new folder for the files and reports
+  baskets: cli.File?,          // more test baskets with their advertised prices, as CSV
+  decisions: cli.File?,        // which offer gives way where two conflict, as CSV
+  max_products: MaxProducts?,  // the most products that a checkout can load in one group
 }
 
 data RingUp {
@@ -54,7 +56,8 @@ Write is cli.Cli {
   offers as "OFFERS",
   out as "OUT",
   baskets as "--baskets FILE",
-  decisions as "--decisions FILE"
+  decisions as "--decisions FILE",
+  max_products as "--max-products N"
 }
 
 RingUp is cli.Cli {
@@ -98,7 +101,7 @@ fn write(options: Write) -> Bool {
 
   decided = decisions.decided(pairs)
   stores = cores.map(prices.shelves.keys().sorted(), store => {
-    finish(store, prices, listings, given, decided)
+    finish(store, prices, listings, given, decided, options.max_products)
   })
 
   findings = stores.map(done => done.findings)
@@ -118,6 +121,7 @@ fn finish(
   listings: [Listing],
   given: Map<Store, List<TestBasket>>,
   decided: Decided,
+  max_products: MaxProducts?,
 ) -> Finished {
   // A store's file was approved for that store's plan, with all of head office's baskets for it.
   // Nobody pays more for what its groups leave out, but for the withdrawals that go to
@@ -135,7 +139,7 @@ fn finish(
   }
 
   plan = input.plan_for(store, prices, listings)
-  ended = outcome.of(plan, given.get(store) else [], decided)
+  ended = outcome.of(plan, given.get(store) else [], decided, max_products)
   Finished {
     store,
     release: if ended.verdict is :released(approved, _) { approved } else { none },
