@@ -7,7 +7,7 @@ import ./cutting { MaxProducts }
 import ./deals { OfferId, Product, Reais, Store }
 import ./file_format
 import ./plan { Offer, Plan }
-import ./schedule { Dated }
+import ./schedule { Dated, Period }
 import ./test_baskets { TestBasket }
 import ./withdrawals { Withdrawal }
 
@@ -68,7 +68,7 @@ pub fn approve(
 
   if not has_one_group_a_day(groups) { fail Refusal.product_in_two_groups }
   if not are_as_offered(groups, plan.offers) { fail Refusal.not_as_offered }
-  if groups.any(group => has_withdrawn(group, plan, withdrawn)) { fail Refusal.not_as_offered }
+  if has_withdrawn(groups, plan, withdrawn) { fail Refusal.not_as_offered }
   if max_products is some(limit) {
     long = groups.filter(group => group.products.size > limit)
     if not long.is_empty() {
@@ -205,21 +205,36 @@ pub spec fn leaves_out(group: Group, plan: Plan, withdrawn: [Dated<Withdrawal>])
   }
 }
 
-// Whether a group gives a deal on a product and a day that its offer was withdrawn from.
-fn has_withdrawn(group: Group, plan: Plan, withdrawn: [Dated<Withdrawal>]) -> Bool {
-  claim result or leaves_out(group, plan, withdrawn)
+// Whether any group gives a deal on a product and a day that its offer was withdrawn from.
+fn has_withdrawn(groups: [Group], plan: Plan, withdrawn: [Dated<Withdrawal>]) -> Bool {
+  claim result or every group in groups { leaves_out(group, plan, withdrawn) }
 
-  own = withdrawn.filter(one => {
-    one.period.first <= group.last
-      and group.first <= one.period.last
-      and plan.offers[one.value.offer].id == group.offer
+  // A wide offer may have thousands of withdrawals, and be cut into thousands of groups.
+  lost = days_lost(plan, withdrawn)
+  groups.any(group => {
+    is_lost(lost, group, none) or group.products.any(product => is_lost(lost, group, product))
   })
+}
 
-  if own.is_empty() { return false }
+// The days on which an offer lost a product. With no product, it was withdrawn whole.
+type DaysLost = Map<(OfferId, Product?), List<Period>>
 
-  products = Set.of(group.products)
-  own.any(one => match one.value.part {
-    :whole => true
-    :products(lost) => lost.any(product => products.has(product))
-  })
+fn days_lost(plan: Plan, withdrawn: [Dated<Withdrawal>]) -> DaysLost {
+  var lost = DaysLost()
+  for one in withdrawn {
+    id = plan.offers[one.value.offer].id
+    match one.value.part {
+      :whole => lost.get_or_insert((id, none), []).push(one.period)
+      :products(listed) => for product in listed {
+        lost.get_or_insert((id, product), []).push(one.period)
+      }
+    }
+  }
+
+  lost
+}
+
+fn is_lost(lost: DaysLost, group: Group, product: Product?) -> Bool {
+  periods = lost.get((group.offer, product)) else return false
+  periods.any(period => period.first <= group.last and group.first <= period.last)
 }
