@@ -123,15 +123,16 @@ fn finish(
   decided: Decided,
   max_products: MaxProducts?,
 ) -> Finished {
-  // A store's file was approved for that store's plan, with all of head office's baskets for it.
-  // Nobody pays more for what its groups leave out, but for the withdrawals that go to
-  // withdrawn.csv, and those were decided.
+  // A store's file was approved for that store's plan and this limit, with all of head office's
+  // baskets for it. Nobody pays more for what its groups leave out, but for the withdrawals that go
+  // to withdrawn.csv, and those were decided.
   claim if result.release is some(file) {
-    any release.approve(judged, groups, baskets, withdrawn, _) returned approved {
+    any release.approve(judged, groups, baskets, withdrawn, limit) returned approved {
       approved == file
         and approved.store == store
         and identical(judged, input.plan_for(store, prices, listings))
         and baskets == (given.get(store) else [])
+        and limit == max_products
         and schedule.keeps_prices(judged, withdrawn, groups)
         and schedule.are_called_for(judged, decided, withdrawn)
         and chain_reports.are_corrections(result.findings.corrections, judged, withdrawn)

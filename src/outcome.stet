@@ -38,14 +38,16 @@ pub fn of(
   decided: Decided = Set(),
   max_products: MaxProducts? = none,
 ) -> Outcome {
-  // A file is only released if it was approved for this plan, with all of these baskets and
-  // just the withdrawals that are reported. Nobody pays more for what else its groups leave out.
+  // A file is only released if it was approved for this plan, with all of these baskets,
+  // this limit and just the withdrawals that are reported. Nobody pays more for what else its
+  // groups leave out, or for their being cut.
   claim if result.verdict is :released(file, _) {
-    any release.approve(judged, groups, baskets, withdrawn, _) returned approved {
+    any release.approve(judged, groups, baskets, withdrawn, limit) returned approved {
       approved == file
         and identical(judged, plan)
         and baskets == given
         and withdrawn == result.withdrawn
+        and limit == max_products
         and schedule.keeps_prices(plan, withdrawn, groups)
     }
   }
@@ -63,7 +65,9 @@ pub fn of(
     return Outcome { verdict: :in_conflict(planned.conflicts), dropped, withdrawn }
   }
 
+  spec uncut = planned.groups
   groups = cutting.cut(planned.groups, max_products)
+  proof schedule.pieces_keep_prices(plan, withdrawn, uncut, groups)
   approved = release.approve(plan, groups, given, withdrawn, max_products) catch refusal {
     return Outcome { verdict: :refused(refusal), dropped, withdrawn }
   }

@@ -56,6 +56,15 @@ pub fn approve(
     every group in groups { leaves_out(group, plan, withdrawn) }
   }
 
+  // No group is over the limit, and the limit refuses nothing else.
+  claim if succeeds {
+    every group in groups { cutting.fits(group, max_products) }
+  }
+
+  claim if fails Refusal.too_long(_) {
+    any group in groups { not cutting.fits(group, max_products) }
+  }
+
   // The checkout has read these very bytes, and charged the advertised price for every one of head
   // office's baskets and every generated one.
   claim if succeeds {
@@ -220,18 +229,36 @@ fn has_withdrawn(groups: [Group], plan: Plan, withdrawn: [Dated<Withdrawal>]) ->
 type DaysLost = Map<(OfferId, Product?), List<Period>>
 
 fn days_lost(plan: Plan, withdrawn: [Dated<Withdrawal>]) -> DaysLost {
+  claim every one in withdrawn { is_listed(result, plan, one) }
+
   var lost = DaysLost()
-  for one in withdrawn {
+  for at, one in withdrawn {
+    invariant every done in 0..at { is_listed(lost, plan, withdrawn[done]) }
+
     id = plan.offers[one.value.offer].id
     match one.value.part {
       :whole => lost.get_or_insert((id, none), []).push(one.period)
-      :products(listed) => for product in listed {
+      :products(listed) => for turn, product in listed {
+        invariant every done in 0..at { is_listed(lost, plan, withdrawn[done]) }
+        invariant every done in 0..turn { has_period(lost, id, listed[done], one.period) }
+
         lost.get_or_insert((id, product), []).push(one.period)
       }
     }
   }
 
   lost
+}
+
+spec fn is_listed(lost: DaysLost, plan: Plan, one: Dated<Withdrawal>) -> Bool {
+  plan.offers.get(one.value.offer) is some(offer) and match one.value.part {
+    :whole => has_period(lost, offer.id, none, one.period)
+    :products(listed) => every product in listed { has_period(lost, offer.id, product, one.period) }
+  }
+}
+
+spec fn has_period(lost: DaysLost, id: OfferId, product: Product?, period: Period) -> Bool {
+  lost.get((id, product)) is some(periods) and periods.has(period)
 }
 
 fn is_lost(lost: DaysLost, group: Group, product: Product?) -> Bool {

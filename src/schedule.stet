@@ -7,6 +7,7 @@ import time
 import ./advertised { runs }
 import ./checkout { Group }
 import ./conflicts { Conflict }
+import ./cutting { is_cut_from }
 import ./deals { Product }
 import ./decisions { Decided }
 import ./giving_way

@@ -233,3 +233,44 @@ proof fn day_keeps_prices(
     )
   }
 }
+
+// Cutting a schedule's groups makes nobody pay more.
+pub proof fn pieces_keep_prices(
+  plan: Plan,
+  withdrawn: [Dated<Withdrawal>],
+  groups: [Group],
+  pieces: [Group],
+) {
+  require keeps_prices(plan, withdrawn, groups), is_cut_from(pieces, groups)
+  claim keeps_prices(plan, withdrawn, pieces)
+
+  prove every day: time.Date {
+    every left: Plan {
+      if keeps_discounts(left, groups, day) and keeps_mixes(left, groups, day) {
+        keeps_discounts(left, pieces, day) and keeps_mixes(left, pieces, day)
+      }
+    }
+  } by {
+    pieces_keep_day(left, groups, pieces, day)
+  }
+}
+
+proof fn pieces_keep_day(plan: Plan, groups: [Group], pieces: [Group], day: time.Date) {
+  require keeps_discounts(plan, groups, day),
+    keeps_mixes(plan, groups, day),
+    is_cut_from(pieces, groups)
+  claim keeps_discounts(plan, pieces, day)
+  claim keeps_mixes(plan, pieces, day)
+
+  more_offers_match(
+    plan,
+    at => is_written(plan, groups, day, at),
+    at => is_written(plan, pieces, day, at),
+  )
+  match_in_turn(
+    plan,
+    at => runs(plan, at, day),
+    at => is_written(plan, groups, day, at),
+    at => is_written(plan, pieces, day, at),
+  )
+}
