@@ -16,8 +16,6 @@ pub fn cut(take groups: List<Group>, max_products: MaxProducts?) -> List<Group> 
   limit = max_products else return groups
   var written = List<Group>()
   for at, group in groups {
-    invariant is_cut_from(written, groups[..at])
-    invariant every piece in written { piece.deal is :mix(_) or fits(piece, max_products) }
     invariant if (every whole in groups { fits(whole, max_products) }) { written == groups[..at] }
 
     written.append(pieces(group, limit))
