@@ -75,3 +75,85 @@ Each of these was seen, and may be as you want it. README.md or NOTES.md covers 
    number, and the run exits with 0. A spreadsheet wouldn't save that, but a hand edit could.
 8. **Should an unlikely year be refused?** 50% off from `01/03/0027` is released, and so applies on
    every day before the one that was meant.
+
+## 2027-01-09, of 0056806
+A second review of the same code, which looked where the first didn't. One more bug was found, also
+of time. No released file charged a wrong price for the tables that it was written from.
+
+### What was tried
+- 4,000 random plans with sets of up to 12 units, up to four products and many ties, against a new
+  model that tries every choice of offers. Decisions were passed back until the store was released.
+  The days in conflict, the conflicts' baskets, the dropped offers and their reasons all agreed, and
+  so did `price` on baskets of up to 42 units in any order.
+- Time and memory, with store-wide offers that meet each other and thousands of small ones, that
+  recur weekly, or that run for a year.
+- 9,999 stores, stopped 22 times by SIGKILL, SIGINT or SIGTERM. The folder was always whole or absent,
+  and the next run cleared what was left.
+- Odd names for the output folder, a full or closed standard output, an empty environment, a linked
+  program, and one without main.foreign. The only panic came from forbidding all writes by `ulimit -f 0`.
+- Tables with CR line ends, trailing NULs, repeated headings or Excel's `7,891E+12`, all refused. So
+  is a blank line that has only spaces, or a row of separators above the headings.
+- Gaps that NOTES.md names: old decisions, changed shelf prices, and rows missing from the price list.
+
+### Bug: a store-wide set, a store-wide discount and half-price items take minutes to report
+**Input.** One store sells 20,000 products, at R$ 4,00 to 7,99. For a quarter, offer 1 is `6 for 5`
+and offer 2 is `10% off`, both on everything. Each of 2,000 other offers is `50% off` ten products of
+its own, for a fortnight. Unlike in the first review's bug, there's just one mix-and-match, its set is
+small, and memory stays at 133 MB.
+
+    python3 - <<'END'
+    from datetime import date, timedelta
+    mix, wide, deep = "6 for 5", "10% off", "50% off"
+    codes = [str(i) for i in range(1, 20001)]
+    offers = [(mix, codes, 0, 89), (wide, codes, 0, 89)]
+    offers += [(deep, codes[10 * n:10 * n + 10], n % 77, n % 77 + 13) for n in range(2000)]
+    with open("prices.csv", "w") as out:
+        print("store;product;name;price", file=out)
+        for i in codes: print(f"1;{i};Produto {i};{4 + int(i) * 137 % 400 / 100:.2f}", file=out)
+    with open("offers.csv", "w") as out:
+        print("offer;name;deal;products;stores;from;to", file=out)
+        for n, (deal, on, *days) in enumerate(offers, 1):
+            first, last = (date(2027, 1, 1) + timedelta(day) for day in days)
+            print(f"{n};Oferta;{deal};{' '.join(on)};all;{first};{last}", file=out)
+    END
+    time tmp/main write prices.csv offers.csv out
+
+**Right answer.** The store is held, with offer 1 in conflict with each of the 2,001 discounts, within
+seconds. Six of one product need offer 1, and a single unit needs its discount. README.md gives about
+100 seconds for a hundred stores of this size, and none of its slow plans is like this one.
+
+**What it did.** It gave that answer, but after minutes for the one store.
+
+| Offer 1 | Offer 2 | The others | Time |
+|-|-|-|-|
+| `12 for 11` | `5% off` | `50% off` | 320 s |
+| `6 for 5` | `10% off` | `50% off` | 198 s |
+| `12 for 11` | `5% off` | `40% off` | 0.9 s |
+| `6 for 5` | `10% off` | `40% off` | 0.8 s |
+| `6 for 5` | none | `50% off` | 0.3 s |
+
+The second row's plan is released in 6 s if it's given decisions that offer 1 gives way to all the
+others. A plan with no discounts is slow too: `6 for 5` on 20,000 products, with `3 for 2` on each of
+400 aisles, takes 11 s even when all of its offers have the same days.
+
+### For the owner to decide
+Each of these was seen. None is in the first review's list.
+1. **Should a decision apply once its offers' numbers have been reused?** A row of decisions.csv that
+   names 101 `Cerveja` and 102 `Vinho` withdrew the example's 101, which is juice, with exit 0. The
+   names aren't compared, and the new decisions.csv has the juice's name in that row.
+2. **Should a file outlive a change of shelf price?** With the example's coffee at R$ 15,00, its
+   special price of R$ 13,99 is dropped as beaten by 15% off. Once the shelf says R$ 18,90, that file
+   charges R$ 16,06 on the special's days. NOTES.md says to write the files again, and README.md doesn't.
+3. **Should gaps in the price list be reported?** Without store 1's row for mango juice, its 3 for 2
+   is released without mango, and no report says so. A store with no rows gets no file and no summary
+   line, if no offer names it by number. Both runs exit with 0.
+4. **Is a year of weekly store-wide offers a plan that you'd have?** With 3 for 2 on 20,000 products
+   each weekend, one store takes 25 s and 4.3 GB, and with 40,000 products 10.6 GB. Stores run side by
+   side, so four stores took 9.5 GB for half of that year. README.md's slow plans don't have this.
+5. **Should the summary count pairs of offers?** The bug's plan says `HELD for 4,794 conflicts`, and has
+   2,001 pairs to decide. A pair is counted again whenever its products or sample baskets change.
+6. **Do the reports have to open in Excel?** Where two store-wide offers conflict, one `shared` cell
+   of conflicts.csv had 285,000 characters, and an Excel cell holds 32,767. Excel itself wasn't tried.
+7. **Should the summary print a name as it's written?** If a mix-and-match that's over
+   `--max-products` has a line break in its name, its store's summary takes two lines. A name can thus
+   add a line that begins `store 2: released` while store 2 is held.
