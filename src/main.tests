@@ -491,3 +491,31 @@ test "a limit is a whole number from 1 to 999999" with scenarios {
     expect run_command("write --max-products 999999 prices offers out").exit_code == 0
   })
 }
+
+const four_products = store_1 + "1;31;Pizza;20,00\n"
+const named_columns = "first;first_name;second;second_name;held;gives_way\n"
+const this_month = """
+  101;Sucos;3 for 2;11 12;all;01/03/2027;14/03/2027
+  102;Semana da uva;10% off;12;all;08/03/2027;21/03/2027
+  103;Café do mês;15% off;21;all;01/03/2027;31/03/2027
+  """
+
+test "last month's decision doesn't withdraw the offer that has its number now" with scenarios {
+  with_tool(() => {
+    write_file("decided", named_columns + "101;Cerveja;102;Vinho;1;101\n")
+    expect write_with("--decisions decided", four_products, this_month)
+      == refused(`decided: line 2: first_name: offer 101 is named "Sucos", not "Cerveja"`)
+    expect read_file("out/decisions.csv") is none
+  })
+}
+
+test "a decision's names may be blank, spaced or as decisions.csv writes them" with scenarios {
+  with_tool(() => {
+    rows = "101;'+Sucos;102; Semana\u{a0}da uva ;1;102\n103;;101;+Sucos;;\n"
+    write_file("decided", named_columns + rows)
+    expect write_with("--decisions decided", four_products, this_month.replace("Sucos", "+Sucos"))
+      == CommandResult {
+        stdout: "store 1: released, with 3 groups and 1 withdrawal, see withdrawn.csv\n",
+      }
+  })
+}
