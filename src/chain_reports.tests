@@ -100,3 +100,71 @@ test "withdrawn.csv has just what the model withdraws, on just those days" (seed
     expect shown.map(cells => "{cells[0]};{cells[1]};{cells[5]}").sorted() == expected.sorted()
   }
 }
+
+// What a spreadsheet or a CSV reader treats specially, and a few letters.
+table Piece | text: Str {
+  letter    | "a"
+  capital   | "A"
+  accent    | "á"
+  digit     | "5"
+  space     | " "
+  no_break  | "\u{a0}"
+  narrow    | "\u{202f}"
+  tab       | "\t"
+  plus      | "+"
+  minus     | "-"
+  equals    | "="
+  at_sign   | "@"
+  mark      | "'"
+  quote     | "\""
+  comma     | ","
+  semicolon | ";"
+}
+
+fn spelled(pieces: [Piece]) -> Text { pieces.map(piece => piece.text).join("") }
+fn quoted(cell: Str) -> Text { "\"{cell.replace("\"", "\"\"")}\"" }
+fn as_seen(name: Str) -> Text { name.replace("\u{a0}", " ").replace("\u{202f}", " ").trim() }
+
+// Offers 1 and 2, which both have this name.
+fn offers_named(name: Str) -> List<Listing> {
+  rows = ["1", "2"].map(id => "{id};{quoted(name)};3 for 2;11;all;1/3/2027;2/3/2027\n").join("")
+  input.offers("offer;name;deal;products;stores;from;to\n{rows}", input.prices(price_list))
+}
+
+test "decisions.csv can be passed back, whatever the offers are named" (
+  pieces: List<Piece>,
+  other: Text,
+) {
+  listings = offers_named(each(spelled(pieces), other.replace("\n", "").replace("\r", "")))
+  given = [Decision { first: 2, second: 1, gives_way: each(none, 1) }]
+  expect input.decision_rows(decisions_text(given, [], listings), listings) == given
+}
+
+// Each short name is set against all that are one piece longer or shorter, or have one changed.
+test "a row is only taken if its name is blank, the offer's, or as decisions.csv writes that" (
+  drawn: List<Piece>,
+  extra: Piece,
+) {
+  pieces = drawn.first_items(4)
+  listings = offers_named(spelled(pieces))
+  table = decisions_text([Decision { first: 1, second: 2, gives_way: none }], [], listings)
+  written = csv.rows(table, ';')[1][1]
+  allowed = ["", as_seen(spelled(pieces)), as_seen(written)]
+
+  var cells: List<Text> = ["", spelled(pieces), written, "'{written}"]
+  for at in 0..=pieces.size {
+    (before, rest) = (spelled(pieces[..at]), spelled(pieces[min(at + 1, pieces.size)..]))
+    cells.extend([before + rest, before + extra.text + rest])
+    cells.push(before + extra.text + spelled(pieces[at..]))
+  }
+
+  heading = "first;second;gives_way;{each("first_name", "second_name")}"
+  gives_way = each("", "1", "2")
+  for cell in cells {
+    taken = input.decision_rows("{heading}\n1;2;{gives_way};{quoted(cell)}", listings) catch _ {
+      []
+    }
+
+    expect (cell, taken.size == 1) == (cell, allowed.has(as_seen(cell)))
+  }
+}
