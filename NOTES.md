@@ -30,6 +30,8 @@ about that plan.
 13. With `--max-products N`, no released file has a group of more than N products.
 14. Without `--max-products`, no group is cut. Cutting changes no price, test basket, conflict,
     dropped offer or withdrawal.
+15. A decision never applies to an offer whose name differs from the one in its row.
+16. A run's own decisions.csv can always be passed back with the same offers.
 
 ## Other rules
 - Overlapping offers don't stack. Each unit takes part in one offer at most.
@@ -85,6 +87,8 @@ about that plan.
 - If a refused value has a character that isn't printable ASCII, the message names the first, as in
   U+200B. So it does for a heading that would be a column's name without such characters. A no-break
   space is never named, since an ordinary one would have been refused in the same place.
+- Such a heading is refused even for `first_name` or `second_name`, which may be left out, since its
+  names would otherwise go unchecked.
 - An option that's given twice is refused, so all of head office's baskets go in one file.
 - Shelf prices are taken to hold for all of the plan's dates, so write the files again if they change.
 - Every store in the price list is handled. One with no offers gets a file with no groups.

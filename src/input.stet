@@ -1,11 +1,13 @@
 // Reads head office's four tables. README.md describes their columns.
 
 import time
+import ./characters { with_ordinary_spaces }
 import ./checkout { Basket, Line }
 import ./deals { OfferId, Price, Product, Store }
 import ./decisions { Decision, Pair, find_circle, pair }
 import ./notation
 import ./plan { Offer, Plan, is_local }
+import ./reports
 import ./sheet { Mistake, Row }
 import ./test_baskets { TestBasket }
 
@@ -100,27 +102,45 @@ pub fn baskets(text: Str, known: Prices) -> Map<Store, List<TestBasket>> {
 }
 
 pub fn decision_rows(text: Str, listings: [Listing]) -> List<Decision> {
-  ids = Set.of(listings.map(listing => listing.offer.id))
+  names = Map.of(listings, listing => (listing.offer.id, listing.offer.name))
   var rows = List<Decision>(), pairs = Set<Pair>()
-  sheet.each_row(text, ["first", "second", "gives_way"], row => {
-    (first, second) = (known_offer_in(row, "first", ids), known_offer_in(row, "second", ids))
-    if first == second { fail row.mistake("offer {first} is paired with itself") }
-    if pairs.has(pair(first, second)) {
-      fail row.mistake("there's already a row for offers {first} and {second}")
-    }
+  sheet.each_row(
+    text,
+    ["first", "second", "gives_way"],
+    row => {
+      (first, second) = (known_offer_in(row, "first", names), known_offer_in(row, "second", names))
+      if first == second { fail row.mistake("offer {first} is paired with itself") }
+      if pairs.has(pair(first, second)) {
+        fail row.mistake("there's already a row for offers {first} and {second}")
+      }
 
-    pairs.add(pair(first, second))
-    rows.push(Decision { first, second, gives_way: loser_in(row, first, second) })
-  })
+      pairs.add(pair(first, second))
+      rows.push(Decision { first, second, gives_way: loser_in(row, first, second) })
+    },
+    optional: ["first_name", "second_name"],
+  )
 
   if find_circle(rows) is some(circle) { fail circle_mistake(circle) }
   rows
 }
 
-fn known_offer_in(row: Row, column: Str, ids: Set<OfferId>) -> OfferId {
+fn known_offer_in(row: Row, column: Str, names: Map<OfferId, Text>) -> OfferId {
   id = row.value(column, an_offer, notation.offer_id)
-  if not ids.has(id) { fail row.mistake("there's no offer {id}") }
+  name = names.get(id) else fail row.mistake("there's no offer {id}")
+
+  // Numbers are reused, so only the name can show that the row was about another offer.
+  given = row.text_or_blank("{column}_name")
+  if not given.is_empty() and not is_name(given, name) {
+    fail row.mistake("{column}_name: offer {id} is named \"{name}\", not \"{given}\"")
+  }
+
   id
+}
+
+// csv.unescape_formula won't do here, since it also removes marks that are part of another name.
+fn is_name(cell: Str, name: Str) -> Bool {
+  given = with_ordinary_spaces(cell)
+  given == with_ordinary_spaces(name) or given == with_ordinary_spaces(reports.as_written(name))
 }
 
 fn loser_in(row: Row, first: OfferId, second: OfferId) -> OfferId? {

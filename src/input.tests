@@ -130,9 +130,9 @@ test "a mistake in a basket is reported with its line" {
   expect basket_mistake("8;1/3/2027;12;6,00") == "2: store 8 has no price for 12"
 }
 
-fn read_decisions(rows: Str) -> List<Decision> {
+fn read_decisions(rows: Str, columns: Str = "first;second;gives_way") -> List<Decision> {
   four = List.filled_by(4, at => "{at + 1};x;3 for 2;11;7;1/3/2027;7/3/2027").join("\n")
-  decision_rows("first;second;gives_way\n{rows}", offers(offer_columns + four, prices(price_list)))
+  decision_rows("{columns}\n{rows}", offers(offer_columns + four, prices(price_list)))
 }
 
 fn decision_mistake(rows: Str) -> Text {
@@ -160,6 +160,27 @@ test "a mistake in a decision is reported with its line" {
   expect decision_mistake("1;2;first") == "{expected} \"first\""
   expect decision_mistake("1;2;\u{200b}")
     == "{expected} \"\u{200b}\". The value has the character U+200B"
+}
+
+test "a ' that decisions.csv wouldn't have written makes another name" {
+  listings = offers(
+    offer_columns
+      + `1;"5""";3 for 2;11;7;1/3/2027;7/3/2027`
+      + "\n2;x;3 for 2;11;7;1/3/2027;7/3/2027",
+    prices(price_list),
+  )
+  table = "first;first_name;second;gives_way\n" + `1;"'5""";2;1`
+  expect mistake(() => { _ = decision_rows(table, listings) })
+    == `2: first_name: offer 1 is named "5"", not "'5""`
+}
+
+test "a character that can't be seen doesn't hide a column of names" {
+  column = each("first_name", "second_name")
+  expect mistake(() => {
+    _ = read_decisions("1;2;1;y", "first;second;gives_way;{column}\u{200b}")
+  })
+    == "1: there's no column named {column}, only \"{column}\u{200b}\". "
+      + "The value has the character U+200B"
 }
 
 test "a circle is refused, and just its own offers are named" {

@@ -80,6 +80,12 @@ pub fn csv_text(rows: [Row]) -> Text {
   writer.take_text()
 }
 
+// A cell as a report has it, with a ' before anything that a spreadsheet would run as a formula.
+pub fn as_written(cell: Str) -> Text {
+  rows = csv.rows(csv_text([["1", copy cell]]), ';') catch _ { panic("a report is valid CSV") }
+  rows[0][1]
+}
+
 // A conflict has a row for each of its offers, with the basket that needs that offer.
 fn conflict_rows(plan: Plan, names: Names, dated: Dated<Conflict>) -> List<Row> {
   conflict = dated.value

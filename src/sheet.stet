@@ -9,11 +9,18 @@ pub data Mistake { line: Int?, message: Text }
 pub type Row { reader: read csv.Reader }
 
 // The columns may be in any order, among others. Cells may be separated by semicolons or commas.
-pub fn each_row(text: Str, columns: [Text], visit: fn(Row) fails Mistake) {
+pub fn each_row(text: Str, columns: [Text], visit: fn(Row) fails Mistake, optional: [Text] = []) {
   var reader = csv.named_reader(text, separator_in(text, columns)) catch e { fail malformed(e) }
   reader.rename_columns(column_name) catch e { fail malformed(e) }
   for column in columns {
     if not reader.names.has(column) { fail missing_column(column, reader.names) }
+  }
+
+  // Whoever wrote a heading that looks just like an optional column's meant it to be read.
+  for column in optional {
+    if not reader.names.has(column) and lookalike_of(column, reader.names) is not none {
+      fail missing_column(column, reader.names)
+    }
   }
 
   loop {
@@ -27,14 +34,17 @@ pub fn each_row(text: Str, columns: [Text], visit: fn(Row) fails Mistake) {
 
 fn column_name(heading: Str) -> Text { with_ordinary_spaces(heading).trim().lower_ascii() }
 
-// A heading may look just like the column's name.
 fn missing_column(column: Str, headings: [Text]) -> Mistake {
   message = "there's no column named {column}"
-  lookalike = headings.first_where(heading => {
-    heading.char_list().filter(is_printable_ascii) == column.char_list()
-  }) else return Mistake { line: 1, message }
-
+  lookalike = lookalike_of(column, headings) else return Mistake { line: 1, message }
   Mistake { line: 1, message: "{message}, only \"{lookalike}\"{hint(lookalike)}" }
+}
+
+// A heading may look just like the column's name.
+fn lookalike_of(column: Str, headings: [Text]) -> Text? {
+  headings.first_where(heading => {
+    heading.char_list().filter(is_printable_ascii) == column.char_list()
+  })
 }
 
 // The separator that finds the most of these columns. Only the heading row decides, so that a
@@ -62,6 +72,9 @@ pub fn Row.mistake(self, message: Str) -> Mistake { Mistake { line: @reader.line
 pub fn Row.text(self, column: Str) -> Str {
   characters.trim(@reader.get(column) else panic("each_row was given this column"))
 }
+
+// The same, for a column that may be left out.
+pub fn Row.text_or_blank(self, column: Str) -> Str { characters.trim(@reader.get(column) else "") }
 
 // `expected` describes what `parse` accepts, as in "a price".
 pub fn Row.value<T: Owned>(self, column: Str, expected: Str, parse: fn(Str) -> T?) -> T {
