@@ -519,3 +519,16 @@ test "a decision's names may be blank, spaced or as decisions.csv writes them" w
       }
   })
 }
+
+test "a stray quote doesn't make an offer or a price vanish" with scenarios {
+  offers = `1;"Leve 3;3 for 2;11 12;all;01/03/2027;07/03/2027`
+    + "\n"
+    + `2;Pizza 12";10% off;31;all;01/03/2027;07/03/2027`
+  prices = four_products.replace("Uva", `"Uva`).replace("Café", `Café"`)
+  problem = "name: the cell has a line break, which a stray quote can cause"
+  with_tool(() => {
+    expect write_with("", four_products, offers) == refused("offers: line 2: {problem}")
+    expect write_with("", prices, this_month) == refused("prices: line 3: {problem}")
+    expect read_file("out/conflicts.csv") is none
+  })
+}
