@@ -83,6 +83,54 @@ test "an unclosed quote isn't blamed on the heading row" {
   expect price_mistake(price_list.replace("Suco de uva", "\"Suco de uva")).starts_with("3: ")
 }
 
+// Some products are in both stores, so not every row's name is kept.
+const plain_prices = "store;product;name;price\n7;11;a;6\n7;12;b;8\n8;11;c;6\n8;12;d;8\n8;13;e;7"
+const plain_offers = offer_columns + """
+  1;a;3 for 2;11 12;7;1/3/2027;7/3/2027
+  2;b;10% off;12;7 8;1/3/2027;7/3/2027
+  3;c;R$ 5;11;all;1/3/2027;7/3/2027
+  """
+
+test "no row is lost to two stray quotes, wherever they are" {
+  is_prices = each(true, false)
+  plain = (if is_prices { plain_prices } else { plain_offers }).replace(";", each(";", ","))
+  for opening in 0..plain.size {
+    for closing in opening..=plain.size {
+      spoiled = "{plain[..opening]}\"{plain[opening..closing]}\"{plain[closing..]}"
+      rows = {
+        if is_prices {
+          prices(spoiled).shelves.values().sum(shelf => shelf.size)
+        } else {
+          offers(spoiled, prices(plain_prices)).size
+        }
+      } catch _ {
+        continue
+      }
+
+      expect (spoiled, rows) == (spoiled, plain.count("\n"))
+    }
+  }
+}
+
+test "a line break anywhere in a name is refused, at the line where its row begins" {
+  name = each("_Suco de uva", " _ Suco", "Suco_de uva", "Suco_", "Suco_ ", "_")
+  cell = ";\"{name.replace("_", each("\n", "\r\n", "\r"))}\";"
+  problem = "name: the cell has a line break, which a stray quote can cause"
+  for at, plain in [";a;", ";b;", ";c;"] {
+    expect price_mistake(plain_prices.replace(plain, cell)) == "{2 + at}: {problem}"
+    expect mistake(() => {
+      _ = offers(plain_offers.replace(plain, cell), prices(plain_prices))
+    }) == "{2 + at}: {problem}"
+  }
+}
+
+test "other cells may have line breaks, which count as lines" {
+  listed = "1;x;3 for 2;\"11\n12\";\"7\r\n8\";\"1/3/2027\n\";7/3/2027\n"
+  expect offer_mistake(listed) == "accepted"
+  expect offer_mistake(listed + listed.replace("1;x", "2;\"x\n\"")).starts_with("6: name: ")
+  expect price_mistake("store;product;name;price;note\n7;11;x;6;\"a\nb\"") == "accepted"
+}
+
 test "commas in another column's heading don't hide the semicolons" {
   heading = "store;date;items;advertised;onde (folheto, site, app, TV, rádio, loja)"
   known = prices(price_list)
