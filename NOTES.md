@@ -82,6 +82,7 @@ about that plan.
     earlier row.
 - A product that a store doesn't sell is left out of that store's groups. One that no store sells is
   a mistake in the input, as is an unknown store, or a repeated offer number or price.
+- A line break in a name is a CR or an LF, even at its start or end, and in any of a product's rows.
 - One mistake in the input stops the whole run. A price list or offers table with no rows is one,
   but a baskets or decisions table may be empty.
 - If a refused value has a character that isn't printable ASCII, the message names the first, as in

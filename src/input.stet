@@ -25,6 +25,7 @@ pub const an_item = "an item such as 2x7891000000011"
 pub fn prices(text: Str) -> Prices {
   var shelves = Map<Store, Map<Product, Price>>(), names = Map<Product, Text>()
   sheet.each_row(text, ["store", "product", "name", "price"], row => {
+    name = row.one_line("name")
     store = row.value("store", a_store, notation.store)
     product = row.value("product", a_product, notation.product)
     edit shelf = shelves.get_or_insert(store, Map())
@@ -33,7 +34,7 @@ pub fn prices(text: Str) -> Prices {
     }
 
     shelf[product] = row.value("price", a_price, notation.price)
-    if not names.has(product) { names[product] = row.text("name") }
+    if not names.has(product) { names[product] = name }
   })
 
   if shelves.is_empty() { fail sheet.no_rows() }
@@ -54,6 +55,7 @@ pub fn offers(text: Str, known: Prices) -> List<Listing> {
 }
 
 fn offer_in(row: Row, known: Prices) -> Offer {
+  name = row.one_line("name")
   id = row.value("offer", an_offer, notation.offer_id)
   deal = row.value("deal", a_deal, notation.deal)
   (first, last) = (day_in(row, "from"), day_in(row, "to"))
@@ -65,7 +67,7 @@ fn offer_in(row: Row, known: Prices) -> Offer {
     if not known.names.has(product) { fail row.mistake("no store has a price for {product}") }
   }
 
-  Offer { id, name: row.text("name"), deal, products: Set.of(products), first, last }
+  Offer { id, name, deal, products: Set.of(products), first, last }
 }
 
 fn stores_in(row: Row, known: Prices) -> Set<Store> {

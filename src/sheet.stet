@@ -73,7 +73,17 @@ pub fn Row.text(self, column: Str) -> Str {
   characters.trim(@reader.get(column) else panic("each_row was given this column"))
 }
 
-// The same, for a column that may be left out.
+// The same, for free text. Two stray quotes would make one such cell of all the rows between them.
+pub fn Row.one_line(self, column: Str) -> Str {
+  cell = @reader.get(column) else panic("each_row was given this column")
+  if cell.has('\n') or cell.has('\r') {
+    fail @mistake("{column}: the cell has a line break, which a stray quote can cause")
+  }
+
+  characters.trim(cell)
+}
+
+// Like `text`, for a column that may be left out.
 pub fn Row.text_or_blank(self, column: Str) -> Str { characters.trim(@reader.get(column) else "") }
 
 // `expected` describes what `parse` accepts, as in "a price".
