@@ -532,3 +532,29 @@ test "a stray quote doesn't make an offer or a price vanish" with scenarios {
     expect read_file("out/conflicts.csv") is none
   })
 }
+
+test "a mistyped year doesn't start an offer early" with scenarios {
+  with_tool(() => {
+    result = write_with("", four_products, "1;Metade;50% off;21;all;01/03/0027;07/03/2027")
+    expect result.exit_code == 2 and result.stdout == "" and result.stderr.contains("2000")
+    expect read_file("out/store-0001.prm") is none
+  })
+}
+
+test "an offer may run from 2000 to 9999, and its products over two lines" with scenarios {
+  with_tool(() => {
+    offers = `1;"Pizza 12"" e café";10% off;"21` + "\n" + `31";all;01/01/2000;31/12/9999`
+    expect write_with("", four_products, offers)
+      == CommandResult { stdout: "store 1: released, with 1 group and 6 test baskets\n" }
+  })
+}
+
+test "a file that was released with a mistyped year still opens" with scenarios {
+  with_tool(() => {
+    write_file("prices", four_products)
+    records = ["H PROMO1 0001", "G 000001 00270301 20270307 P 01 00000050", "I 0000000000021"]
+    write_file("old", records.join("\r\n") + "\r\nT 0000000003\r\n")
+    expect run_command("price prices old --store 1 --date 09/01/2027 --items 21")
+      == CommandResult { stdout: "R$ 9,45\n" }
+  })
+}
