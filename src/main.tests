@@ -558,3 +558,27 @@ test "a file that was released with a mistyped year still opens" with scenarios 
       == CommandResult { stdout: "R$ 9,45\n" }
   })
 }
+
+test "a date is taken just if it's in 2000 or later, in either form, wherever it's given"
+    with scenarios {
+  with_tool(() => {
+    _ = run_command("write prices juice out")
+    for year in [0, 27, 202, 1027, 1999, 2000, 2027, 9999] {
+      digits = year.zero_pad(4)
+      for form, day in ["01/01/{digits}", "31/12/{digits}", "{digits}-01-01", "{digits}-12-31"] {
+        write_file("begins", juice.replace("01/03/2027;07/03/2027", "{day};31/12/9999"))
+        write_file("ends", juice.replace("01/03/2027;07/03/2027", "01/01/2000;{day}"))
+        write_file("leaflet", "store;date;items;advertised\n1;{day};11;6,00")
+        for result in [
+          run_command("write prices begins begins-{year}-{form}"),
+          run_command("write prices ends ends-{year}-{form}"),
+          run_command("write prices juice leaflet-{year}-{form} --baskets leaflet"),
+          price(1, day, "11"),
+        ] {
+          expect (result.exit_code, result.stderr.contains("2000"))
+            == if year >= 2000 { (0, false) } else { (2, true) }
+        }
+      }
+    }
+  })
+}

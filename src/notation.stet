@@ -28,6 +28,8 @@ pub fn amount_text(reais: Reais) -> Text { reais.text().replace(".", ",") }
 
 // Reads 31/03/2027 or 2027-03-31. A year needs all four digits.
 pub fn date(text: Str) -> time.Date? {
+  claim if result is some(found) { found.year >= 2000 }
+
   [day, month, year] = text.split('/').list() else return time.Date.parse(text)
   if year.size != 4 { return none }
   time.Date.of(try number(year), try number(month), try number(day))
