@@ -19,7 +19,7 @@ const an_offer = "a number from 1 to 999999"
 const a_product = "a barcode of up to 13 digits"
 const a_price = "a price from 0,01 to 999999,99"
 const a_deal = "a deal such as 10% off, R$ 5,99, 3 for 2 or 3 for R$ 10,00"
-pub const a_date = "a date such as 31/03/2027"
+pub const a_date = "a date such as 31/03/2027, in 2000 or later"
 pub const an_item = "an item such as 2x7891000000011"
 
 pub fn prices(text: Str) -> Prices {

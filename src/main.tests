@@ -182,7 +182,8 @@ test "a basket is rung up against a released file" with scenarios {
     expect price(2, "7/3/2027", "3x12")
       == refused("out/store-0001.prm: line 1: the file is for another store")
     expect price(3, "7/3/2027", "3x12") == refused("store 3 has no prices")
-    expect price(1, "7/13/2027", "3x12") == refused("--date: expected a date such as 31/03/2027")
+    expect price(1, "7/13/2027", "3x12")
+      == refused("--date: expected a date such as 31/03/2027, in 2000 or later")
     expect price(1, "7/3/2027", "3x13") == refused("store 1 has no price for 13")
     expect price(1, "7/3/2027", "3x").exit_code == 2
   })
@@ -224,7 +225,7 @@ test "a character that can't be seen is named" with scenarios {
     expect price(1, "7/3/2027", "11\u{a0}12\u{200b}")
       == refused("--items: expected {item}, but got \"12\u{200b}\". {named}")
     expect price(1, "\u{a0}7/3/2027\u{200b}", "11")
-      == refused("--date: expected a date such as 31/03/2027. {named}")
+      == refused("--date: expected a date such as 31/03/2027, in 2000 or later. {named}")
 
     store = each("--store 1\u{200b}", "--store=1\u{200b}")
     expect run_command("price prices out/store-0001.prm {store} --date 7/3/2027 --items 11")

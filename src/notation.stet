@@ -26,10 +26,16 @@ pub fn price(text: Str) -> Price? { Price.of(try amount(text)) }
 
 pub fn amount_text(reais: Reais) -> Text { reais.text().replace(".", ",") }
 
-// Reads 31/03/2027 or 2027-03-31. A year needs all four digits.
+// An earlier year than 2000 is taken for a slip, such as 0027, which would start an offer at once.
 pub fn date(text: Str) -> time.Date? {
   claim if result is some(found) { found.year >= 2000 }
 
+  found = try any_date(text)
+  if found.year >= 2000 { found } else { none }
+}
+
+// Reads 31/03/2027 or 2027-03-31. A year needs all four digits.
+fn any_date(text: Str) -> time.Date? {
   [day, month, year] = text.split('/').list() else return time.Date.parse(text)
   if year.size != 4 { return none }
   time.Date.of(try number(year), try number(month), try number(day))
