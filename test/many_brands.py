@@ -1,0 +1,39 @@
+#!/usr/bin/env python3
+# A large set on all beer conflicts with an offer on each brand. The built program, $PROGRAM, has to
+# report that within ten seconds and 1 GB, with baskets that show it.
+import sys
+
+sys.dont_write_bytecode = True
+from one_store import pairs_to_decide, samples, total, write
+
+BREAD = 900000
+
+
+# Each brand has its deal and its products. `others` are in no conflict.
+def expect_conflicts(prices, large, brands, others=()):
+    offers = [(large, list(prices), 0, 89)] + [(deal, products, 0, 89) for deal, products in brands]
+    summary = write(prices | {BREAD: 800}, offers + list(others))
+    assert summary == f"HELD for {len(brands)} conflicts, see conflicts.csv"
+    assert pairs_to_decide() == [(1, 2 + at) for at in range(len(brands))]
+
+    for offer, _, units, advertised, without_offer in samples():
+        shelf = [prices[unit] for unit in units]
+        by_brand = sum(total(deal, [prices[unit] for unit in units if unit in products]) for deal, products in brands)
+        assert (advertised, without_offer) == ((total(large, shelf), by_brand) if offer == 1 else (by_brand, sum(shelf)))
+        assert advertised < without_offer
+
+
+def bread(days):
+    return [("10% off", [BREAD], day, day) for day in range(days)]
+
+
+# The first table of REVIEWS.md.
+for large, small, count, days in [
+    ("48 for 40", "3 for 2", 20, 0),
+    ("48 for 40", "3 for 2", 16, 0),
+    ("24 for 20", "2 for 1", 24, 90),
+    ("30 for 25", "2 for 1", 30, 0),
+    ("36 for 30", "3 for 2", 20, 0),
+]:
+    prices = {beer: 399 + 10 * (beer % 7) for beer in range(1, 5 * count + 1)}
+    expect_conflicts(prices, large, [(small, range(5 * at + 1, 5 * at + 6)) for at in range(count)], bread(days))
