@@ -1,6 +1,7 @@
 #!/usr/bin/env python3
 # A large set on all beer conflicts with an offer on each brand. The built program, $PROGRAM, has to
 # report that within ten seconds and 1 GB, with baskets that show it.
+import random
 import sys
 
 sys.dont_write_bytecode = True
@@ -37,3 +38,21 @@ for large, small, count, days in [
 ]:
     prices = {beer: 399 + 10 * (beer % 7) for beer in range(1, 5 * count + 1)}
     expect_conflicts(prices, large, [(small, range(5 * at + 1, 5 * at + 6)) for at in range(count)], bread(days))
+
+# Any plan of the kind, with the brands' products mixed up in the list. Every brand has a beer at one
+# price, and there are enough brands for a set of those to earn nothing from their own offers.
+rng = random.Random(4)
+for _ in range(40):
+    size = rng.choice([20, 36, 48, 72, 99])
+    paid = size - rng.randint(1, size // 8)
+    beers = rng.sample(range(1, 10000), 2000)
+    prices, brands = {}, []
+    while sum(int(deal.split()[0]) - 1 for deal, _ in brands) < size or rng.random() < 0.9:
+        small = rng.choice([2, 3, 3, 4, 6])
+        brands.append((f"{small} for {small - 1}", [beers.pop() for _ in range(rng.randint(1, 6))]))
+        prices |= {beer: rng.randrange(300, 900, 10) for beer in brands[-1][1]} | {brands[-1][1][0]: 500}
+
+    # A worse offer with as large a set has to be dropped.
+    worse = [(f"{size} for R$ 999,00", list(prices), 0, 89)] if rng.random() < 0.3 else []
+    prices = dict(sorted(prices.items()))
+    expect_conflicts(prices, f"{size} for {paid}", brands, worse + bread(rng.choice([0, 0, 5])))
