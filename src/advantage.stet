@@ -100,6 +100,11 @@ pub spec fn matches_every_set(
 
 // Whether these lines, which make up one set, cost less with the offer than with its rivals.
 pub fn is_cheaper(plan: Plan, mix: Mix, lines: [Line], is_rival: fn(OfferIndex) -> Bool) -> Bool {
+  own_total(mix, lines) < rivals_total(plan, mix, lines, is_rival)
+}
+
+// What a deal charges for lines that make up one of its sets.
+pub fn own_total(mix: Mix, lines: [Line]) -> Reais {
   var total: Reais = 0.00, place = 0
   for line in lines.sorted_by(line => -line.shelf.units) {
     for _ in 0..line.count {
@@ -108,7 +113,39 @@ pub fn is_cheaper(plan: Plan, mix: Mix, lines: [Line], is_rival: fn(OfferIndex) 
     }
   }
 
-  total < lowest_total(plan, lines, is_rival)
+  total
+}
+
+// The lowest total that the rivals allow for those lines. The pricer's time multiplies with each
+// mix-and-match in a basket, and a large set may reach dozens, so it gets one family at a time.
+pub fn rivals_total(
+  plan: Plan,
+  mix: Mix,
+  lines: [Line],
+  is_rival: fn(OfferIndex) -> Bool,
+) -> Reais {
+  if lines.size <= 2 { return lowest_total(plan, lines, is_rival) }
+
+  products = lines.map(line => candidates.candidate_for(plan, line.product, mix, other => {
+    is_smaller(plan, other, mix) and is_rival(other)
+  }))
+
+  var lowest: Reais = 0.00
+  for family in candidates.families(products) {
+    own = lines.filter(line => family.any(member => member.product == line.product))
+    lowest += lowest_total(plan, own, other => is_smaller(plan, other, mix) and is_rival(other))
+  }
+
+  // A rival with as large a set takes all of the units or none, so it needn't join the families.
+  for other in plan.offers_of(lines[0].product) {
+    :mix(rival) = plan.offers[other].deal else continue
+    has_all = lines.all(line => plan.offers[other].products.has(line.product))
+    if rival.size == mix.size and has_all and is_rival(other) {
+      lowest = min(lowest, own_total(rival, lines))
+    }
+  }
+
+  lowest
 }
 
 // Tries just the sets that are all of one product.

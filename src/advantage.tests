@@ -1,6 +1,6 @@
 import random
 import ./deals { Deal }
-import ./model { all_baskets, model_price, random_plan }
+import ./model { all_baskets, crowded_plan, model_price, random_plan }
 import ./plan { Offer }
 import ./samples {
   bundle, grape, juice_plan, lime, mango, march, offer, orange, pay_for, percent_off, special,
@@ -148,4 +148,29 @@ test "the shortlists never hide a set that has an advantage" {
   }
 
   expect mixed_only > 500
+}
+
+test "a set costs the same by families as it does all at once" (seed: u64) {
+  var rng = random.new(seed)
+  plan = each(close_contest(edit rng), crowded_plan(seed))
+  for size in 3..=5 {
+    mix = Mix { size, charge: :pay_for(1) }
+    for basket in all_baskets(plan, march(1), most_units: size) {
+      if basket.lines.sum(line => Int(line.count)) < size { continue }
+      expect rivals_total(plan, mix, basket.lines, other => other != 1)
+        == lowest_total(plan, basket.lines, other => other != 1)
+    }
+  }
+}
+
+test "a set is priced at once, though its brands' dear and cheap beers are far apart" {
+  plan = against_brands(24, pay_for(3, 2))
+  lines = plan.shelf.keys().map(beer => plan.line(beer, 1))
+  free = lines.chunks(4).map(brand => brand.map(line => line.shelf.units).sorted()[1])
+  expect rivals_total(
+    plan,
+    Mix { size: 96, charge: :pay_for(80) },
+    lines,
+    other => other != 0,
+  ).units == lines.sum(line => line.shelf.units) - free.sum()
 }

@@ -21,7 +21,7 @@ import ./receipts {
 import ./ways { Bought, Unit, Use, charge }
 
 // All that matters about a product when a set is priced.
-pub type Candidate { product: Product, shelf: Price, alone: Reais, rival_mixes: List<OfferIndex> }
+pub type Candidate { pub readonly product: Product, shelf: Price, alone: Reais, rival_mixes: List<OfferIndex> }
 
 pub fn of(
   plan: Plan,
@@ -44,7 +44,7 @@ pub fn of(
   found
 }
 
-fn candidate_for(
+pub fn candidate_for(
   plan: Plan,
   product: Product,
   mix: Mix,

@@ -2,7 +2,7 @@
 // gives way to the other.
 
 import ./advantage
-import ./advertised { lowest_total, price_alone }
+import ./advertised { price_alone }
 import ./checkout { Line }
 import ./deals { Mix, Product, Reais }
 import ./plan { OfferIndex, Plan }
@@ -46,10 +46,12 @@ fn sample(
     plan.offers[offer].deal else return unit_sample(plan, offer, shared, at => kept.has(at))
 
   lines = telling_set(plan, offer, mix, shared, at => at != offer and kept.has(at), edit searched)
+
+  // The basket is one set, and is cheaper with the offer than in any other way.
   Sample {
     offer,
-    advertised: lowest_total(plan, lines, at => kept.has(at)),
-    without_offer: lowest_total(plan, lines, at => at != offer and kept.has(at)),
+    advertised: advantage.own_total(mix, lines),
+    without_offer: advantage.rivals_total(plan, mix, lines, at => at != offer and kept.has(at)),
     lines,
   }
 }
