@@ -1,6 +1,7 @@
 #!/usr/bin/env python3
 # A mix-and-match on a whole store of 20,000 products conflicts with thousands of small offers. The
 # built program, $PROGRAM, has to report that within ten seconds, with baskets that show it.
+import random
 import sys
 
 sys.dont_write_bytecode = True
@@ -15,7 +16,8 @@ def expect_conflicts(prices, mix, wide, deep, count=2000):
     small = [(deep, products[width * at:width * (at + 1)], at % 77, at % 77 + 13) for at in range(count)]
     offers = [(deal, products, 0, 89) for deal in (mix, wide) if deal] + small
     assert write(prices, offers).startswith("HELD for ")
-    assert pairs_to_decide() == [(1, other) for other in range(2, len(offers) + 1)]
+    wide_rivals = [1, 2] if wide and "%" not in deep else [1]
+    assert pairs_to_decide() == [(one, other) for one in wide_rivals for other in range(one + 1, len(offers) + 1)]
 
     def alone(product, day):
         *_, first, last = small[(product - 1) // width]
@@ -42,3 +44,12 @@ for deals in [
     ("6 for 5", None, "50% off"),
 ]:
     expect_conflicts({product: 400 + product * 137 % 400 for product in products}, *deals)
+
+# Any plan of the kind, however deep its small offers are, and however many prices it has.
+rng = random.Random(5)
+for deep in ["25% off", "45% off", "60% off", "75% off", "99% off", "2 for 1", "3 for 1", "3 for 2"]:
+    size = rng.choice([4, 6, 8, 12])
+    wide = rng.choice([None, f"{rng.randint(1, 99 // size)}% off", f"{99 // size - 1}% off"])
+    dearest = rng.choice([1001, 1400, 100000])
+    prices = {product: rng.randrange(1000, dearest) for product in products}
+    expect_conflicts(prices, f"{size} for {size - 1}", wide, deep, rng.choice([400, 1000, 2000]))
