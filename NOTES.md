@@ -64,6 +64,9 @@ about that plan.
 - A mix-and-match group that's too long holds back the whole file of its store, for all dates, and the
   summary names each such offer once. The store keeps its rows in dropped.csv and withdrawn.csv. A
   store that has a conflict or is too tangled is only reported for that, since it has no groups yet.
+- A mix-and-match's basket in a conflict has the shared product if one of the offer's first products
+  can fill the rest of the set: the first 100 for a set of 3, 25 for a set of 12, and so on. Otherwise
+  it may be any set that needs the offer.
 - An offer is also dropped if several others beat it together, or if it saves nothing.
 - Of two equal offers the earlier row is kept, unless keeping the later one avoids a conflict. If
   that would only trade one conflict for another, the earlier row's is reported.

@@ -71,6 +71,10 @@ pub fn unit_sample(
   }
 }
 
+// An offer may have thousands of products and thousands of conflicts, and no set that needs it may
+// have the shared product. So the sets that are tried for one conflict add up to about this.
+const most_units_tried = 300
+
 // A set with the shared product in it also shows why that product can't just be left out.
 fn telling_set(
   plan: Plan,
@@ -80,8 +84,11 @@ fn telling_set(
   is_rival: fn(OfferIndex) -> Bool,
   edit searched: Searched,
 ) -> List<Line> {
+  var units_tried = 0
   for other in plan.offers[offer].products {
+    if units_tried >= most_units_tried { break }
     if other == shared { continue }
+    units_tried += mix.size
     lines: List<Line> = [plan.line(other, mix.size - 1), plan.line(shared, 1)]
     if advantage.is_cheaper(plan, mix, lines, is_rival) { return lines }
   }
