@@ -75,6 +75,10 @@ pub fn lowest_total(plan: Plan, lines: [Line], may_use: fn(OfferIndex) -> Bool) 
 
   units = units_of(lines)
   mixes = mixes_for(plan, lines, may_use)
+  if mixes.size == 1 and mixes[0].mix.size <= largest_listed_set {
+    return with_one_mix(plan, units, mixes, may_use)
+  }
+
   none_filled: Filled = List.filled(mixes.size, 0)
   var totals: Totals = Map()
   totals[none_filled] = 0.00
@@ -84,14 +88,7 @@ pub fn lowest_total(plan: Plan, lines: [Line], may_use: fn(OfferIndex) -> Bool) 
     invariant misses_no_way(plan, units, may_use, mixes, totals, at)
     invariant has_only_ways(plan, units, may_use, mixes, totals, at)
 
-    step = Step {
-      mixes,
-      offers: plan.offers_of(unit.product),
-      shelf: unit.shelf,
-      alone: lowest_alone(plan, unit, may_use),
-      units_left: units.size - at - 1,
-    }
-
+    step = step_for(plan, unit, mixes, units.size - at - 1, may_use)
     next = step.advance(totals)
     proof step_misses_no_way(plan, units, may_use, step, totals, next, at)
     proof step_has_only_ways(plan, units, may_use, step, totals, next, at)
@@ -101,6 +98,48 @@ pub fn lowest_total(plan: Plan, lines: [Line], may_use: fn(OfferIndex) -> Bool) 
   lowest = totals.get(none_filled) else panic("a basket can always be bought without any sets")
   proof at_the_end(plan, units, may_use, mixes, totals, none_filled, lowest)
   lowest
+}
+
+// The list keeps even the sets that can't be finished, so it can be slower for a larger set.
+const largest_listed_set = 16
+
+// The same, but with a list for its table, which is several times quicker. A search prices millions
+// of baskets of one brand.
+fn with_one_mix(
+  plan: Plan,
+  units: [Unit],
+  mixes: [MixOffer],
+  may_use: fn(OfferIndex) -> Bool,
+) -> Reais {
+  require mixes.size == 1
+  claim if suits_list(plan, units, may_use, mixes) { is_lowest(plan, units, may_use, result) }
+
+  var totals: List<Reais> = [0.00]
+  proof list_at_the_start(plan, units, may_use, mixes, totals)
+
+  for at, unit in units {
+    invariant 1 <= totals.size <= mixes[0].mix.size
+    invariant if suits_list(plan, units, may_use, mixes) {
+      list_misses_no_way(plan, units, may_use, mixes, totals, at)
+        and list_has_only_ways(plan, units, may_use, mixes, totals, at)
+    }
+
+    step = step_for(plan, unit, mixes, units.size - at - 1, may_use)
+    next = step.advance_list(totals)
+    proof if suits_list(plan, units, may_use, mixes) {
+      list_step_misses_no_way(plan, units, may_use, step, totals, next, at)
+      list_step_has_only_ways(plan, units, may_use, step, totals, next, at)
+    }
+
+    totals = next
+  }
+
+  prove units[..units.size] == units
+  proof if suits_list(plan, units, may_use, mixes) {
+    finished_entry_is_lowest(plan, units, may_use, mixes, [0], totals[0])
+  }
+
+  totals[0]
 }
 
 fn mixes_for(plan: Plan, lines: [Line], may_use: fn(OfferIndex) -> Bool) -> List<MixOffer> {
@@ -133,6 +172,44 @@ fn mixes_for(plan: Plan, lines: [Line], may_use: fn(OfferIndex) -> Bool) -> List
 
 // The choices for one unit. `offers` are those that name its product.
 type Step { mixes: [MixOffer], offers: [OfferIndex], shelf: Price, alone: Reais, units_left: Int }
+
+fn step_for(
+  plan: Plan,
+  unit: Unit,
+  mixes: [MixOffer],
+  units_left: Int,
+  may_use: fn(OfferIndex) -> Bool,
+) -> Step {
+  Step {
+    mixes,
+    offers: plan.offers_of(unit.product),
+    shelf: unit.shelf,
+    alone: lowest_alone(plan, unit, may_use),
+    units_left,
+  }
+}
+
+// With one offer, `totals` has the lowest total for each number of units in its unfinished set.
+fn Step.advance_list(self, totals: [Reais]) -> List<Reais> {
+  require @mixes.size == 1, 1 <= totals.size <= @mixes[0].mix.size
+  claim totals.size <= result.size <= @mixes[0].mix.size
+  claim @is_list_step(totals, result, totals.size)
+
+  offer = @mixes[0]
+  var next = totals.map(total => total + @alone)
+  if not @offers.has(offer.at) { return next }
+
+  for filled, total in totals {
+    invariant totals.size <= next.size <= offer.mix.size
+    invariant @is_list_step(totals, next, filled)
+
+    joined = (filled + 1) % offer.mix.size
+    more = total + offer.mix.share(filled, @shelf)
+    if joined == next.size { next.push(more) } else { next[joined] = min(next[joined], more) }
+  }
+
+  next
+}
 
 fn Step.advance(self, totals: Totals) -> Totals {
   claim @tries_all(totals, result) and @invents_none(totals, result)

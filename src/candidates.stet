@@ -21,7 +21,12 @@ import ./receipts {
 import ./ways { Bought, Unit, Use, charge }
 
 // All that matters about a product when a set is priced.
-pub type Candidate { pub readonly product: Product, shelf: Price, alone: Reais, rival_mixes: List<OfferIndex> }
+pub type Candidate {
+  pub readonly product: Product,
+  shelf: Price,
+  alone: Reais,
+  rival_mixes: List<OfferIndex>,
+}
 
 pub fn of(
   plan: Plan,

@@ -403,6 +403,32 @@ proof fn at_the_end(
   claim is_lowest(plan, units, may_use, lowest)
 
   prove units_missing(mixes, none_filled) == 0
+
+  finished_entry_is_lowest(plan, units, may_use, mixes, none_filled, lowest)
+}
+
+proof fn finished_entry_is_lowest(
+  plan: Plan,
+  units: [Unit],
+  may_use: fn(OfferIndex) -> Bool,
+  mixes: [MixOffer],
+  none_filled: [Int],
+  lowest: Reais,
+) {
+  require none_filled.size == mixes.size, every units_in_set in none_filled { units_in_set == 0 }
+  require every j in 0..units.size {
+    every i in 0..j { units[i].shelf >= units[j].shelf }
+  }
+
+  require has_way(plan, units, may_use, mixes, none_filled, lowest)
+  require every way: List<Bought> {
+    if buys(plan, units, may_use, way) and filled_by(mixes, way) == none_filled {
+      lowest.units <= cost_in_order(way, mixes)
+    }
+  }
+
+  claim is_lowest(plan, units, may_use, lowest)
+
   prove every way: List<Bought> {
     if buys(plan, units, may_use, way) and has_whole_sets(way) { lowest.units <= cost(way) }
   } by {
@@ -462,5 +488,157 @@ proof fn numbered_way_has_whole_sets(mixes: [MixOffer], way: [Bought]) {
     if bought.use is :in_set(offer, _) { users(way, bought.use) == offer.mix.size }
   } by {
     if bought.use is :in_set(its, number) { numbered_sets(mixes, way, its, number) }
+  }
+}
+
+// The same again for one offer, whose table is a list that misses no way at all.
+
+// The units are dearest first, and the offers are just the ones that they can use.
+spec fn suits_list(
+  plan: Plan,
+  units: [Unit],
+  may_use: fn(OfferIndex) -> Bool,
+  mixes: [MixOffer],
+) -> Bool {
+  are_usable(plan, mixes, may_use)
+    and every unit in units { has_mixes_of(plan, mixes, may_use, unit.product) }
+    and every j in 0..units.size {
+      every i in 0..j { units[i].shelf >= units[j].shelf }
+    }
+}
+
+// Each entry has been bought alone, the first `done` have joined a set, and nothing is invented.
+spec fn Step.is_list_step(self, totals: [Reais], next: [Reais], done: Int) -> Bool {
+  @mixes.size == 1
+    and every filled, total in totals {
+      next.get(filled) is some(kept) and kept.units <= total.units + @alone.units
+    }
+    and every filled, total in totals {
+      if filled < done and @may_choose(0) {
+        next.get((filled + 1) % @mixes[0].mix.size) is some(kept)
+          and kept.units <= total.units + @adds([filled], 0)
+      }
+    }
+    and every joined, value in next {
+      any filled, total in totals {
+        @leads_by([filled], total, none, [joined], value.units)
+          or @leads_by([filled], total, 0, [joined], value.units)
+      }
+    }
+}
+
+spec fn list_misses_no_way(
+  plan: Plan,
+  units: [Unit],
+  may_use: fn(OfferIndex) -> Bool,
+  mixes: [MixOffer],
+  totals: [Reais],
+  done: Int,
+) -> Bool {
+  mixes.size == 1 and 0 <= done <= units.size and every way: List<Bought> {
+    if buys(plan, units[..done], may_use, way) {
+      totals.get(filled_by(mixes, way)[0]) is some(total)
+        and total.units <= cost_in_order(way, mixes)
+    }
+  }
+}
+
+spec fn list_has_only_ways(
+  plan: Plan,
+  units: [Unit],
+  may_use: fn(OfferIndex) -> Bool,
+  mixes: [MixOffer],
+  totals: [Reais],
+  done: Int,
+) -> Bool {
+  0 <= done <= units.size and every filled, total in totals {
+    has_way(plan, units[..done], may_use, mixes, [filled], total)
+  }
+}
+
+proof fn list_at_the_start(
+  plan: Plan,
+  units: [Unit],
+  may_use: fn(OfferIndex) -> Bool,
+  mixes: [MixOffer],
+  totals: [Reais],
+) {
+  require mixes.size == 1, totals.size == 1, totals[0] == 0.00
+  claim list_misses_no_way(plan, units, may_use, mixes, totals, 0)
+  claim list_has_only_ways(plan, units, may_use, mixes, totals, 0)
+
+  prove filled_by(mixes, []) == [0]
+  prove buys(plan, units[..0], may_use, []) and is_entry(mixes, [], [0], totals[0])
+}
+
+proof fn list_step_misses_no_way(
+  plan: Plan,
+  units: [Unit],
+  may_use: fn(OfferIndex) -> Bool,
+  step: Step,
+  totals: [Reais],
+  next: [Reais],
+  at: Int,
+) {
+  require is_step(plan, units, may_use, step, at), step.is_list_step(totals, next, totals.size)
+  require list_misses_no_way(plan, units, may_use, step.mixes, totals, at)
+  claim list_misses_no_way(plan, units, may_use, step.mixes, next, at + 1)
+
+  prove every way: List<Bought> {
+    if buys(plan, units[..at + 1], may_use, way) {
+      next.get(filled_by(step.mixes, way)[0]) is some(total)
+        and total.units <= cost_in_order(way, step.mixes)
+    }
+  } by {
+    dearer = way[..at]
+    last = way[at]
+    prove dearer + [last] == way
+    choice = choice_of(step.mixes, last)
+    prove is_choice(step.mixes, last, choice) and step.may_choose(choice)
+    one_more(step, dearer, last, choice)
+    prove buys(plan, units[..at], may_use, dearer)
+    filled = filled_by(step.mixes, dearer)[0]
+    prove filled_by(step.mixes, dearer) == [filled]
+    prove totals.get(filled) is some(total) and total.units <= cost_in_order(dearer, step.mixes)
+    prove if choice is none {
+      is_alone(plan, Bought { unit: units[at], use: last.use }, may_use)
+        and step.alone.units <= charge(last, 0)
+    }
+  }
+}
+
+proof fn list_step_has_only_ways(
+  plan: Plan,
+  units: [Unit],
+  may_use: fn(OfferIndex) -> Bool,
+  step: Step,
+  totals: [Reais],
+  next: [Reais],
+  at: Int,
+) {
+  require is_step(plan, units, may_use, step, at), units.size <= 1 << 48
+  require step.is_list_step(totals, next, totals.size)
+  require list_has_only_ways(plan, units, may_use, step.mixes, totals, at)
+  claim list_has_only_ways(plan, units, may_use, step.mixes, next, at + 1)
+
+  prove every joined, value in next {
+    has_way(plan, units[..at + 1], may_use, step.mixes, [joined], value)
+  } by {
+    prove every filled, total in totals {
+      every choice: Size? {
+        if step.leads_by([filled], total, choice, [joined], value.units) {
+          has_way(plan, units[..at + 1], may_use, step.mixes, [joined], value)
+        }
+      }
+    } by {
+      prove has_way(plan, units[..at], may_use, step.mixes, [filled], total)
+      prove every way: List<Bought> {
+        if buys(plan, units[..at], may_use, way) and is_entry(step.mixes, way, [filled], total) {
+          has_way(plan, units[..at + 1], may_use, step.mixes, [joined], value)
+        }
+      } by {
+        choice_has_way(plan, units, may_use, step, at, way, total, choice, value)
+      }
+    }
   }
 }
