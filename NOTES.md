@@ -32,6 +32,8 @@ about that plan.
     dropped offer or withdrawal.
 15. A decision never applies to an offer whose name differs from the one in its row.
 16. A run's own decisions.csv can always be passed back with the same offers.
+17. The limit on a store's work holds no store that the program released within a minute before it
+    had that limit.
 
 ## Other rules
 - Overlapping offers don't stack. Each unit takes part in one offer at most.
@@ -75,7 +77,10 @@ about that plan.
   products the store is held, and the summary names the offer.
 - A store is held in the same way if 5,000 swaps among equal offers don't show whether a conflict can
   be avoided. That takes dozens of offers on the same few products.
-- At either limit, in any round, the store has no withdrawals. conflicts.csv lists its plain conflicts
+- So is a store whose mix-and-match offers take about a minute to judge, over all its days and rounds,
+  as with 99 for 98 on all beer and 2 for 1 on each of 90 brands. The work is counted and not timed,
+  so the same tables give the same answer on any machine. Ringing up the test baskets doesn't count.
+- At any of these limits, in any round, the store has no withdrawals. conflicts.csv lists its plain conflicts
   as planned, decided or not, on all of its days, and no others, and decisions.csv has their pairs.
   The summary adds "and at least N conflicts" if there are any, and the other reports have no rows
   for it. A conflict is plain on a day if two offers share a product and both are plainly needed:

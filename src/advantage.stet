@@ -5,13 +5,14 @@
 
 part proofs/advantage
 
-import ./advertised { lowest_total }
+import ./advertised
 import ./candidates {
   Candidate, are_accurate, are_from, every_set_has_a_cutoff, has_cutoffs, is_replaced, is_set_of,
   is_within, shortlists_are_enough,
 }
 import ./checkout { Line }
 import ./deals { Mix, Price, Product, Reais }
+import ./effort { Effort }
 import ./plan { OfferIndex, Plan }
 import ./proofs/buying {
   buy_again, buy_at_lowest, buy_both, buy_nothing, buy_with_match, more_offers_match,
@@ -70,7 +71,11 @@ pub fn find(plan: Plan, at: OfferIndex, mix: Mix, is_rival: fn(OfferIndex) -> Bo
     return none
   }
 
-  if is_cheaper(plan, mix, lines, is_rival) { lines } else { mixed_set(plan, at, mix, is_rival) }
+  if is_cheaper(plan, at, mix, lines, is_rival) {
+    lines
+  } else {
+    mixed_set(plan, at, mix, is_rival)
+  }
 }
 
 // Whether an offer is a discount, or has a smaller set than this.
@@ -99,8 +104,14 @@ pub spec fn matches_every_set(
 }
 
 // Whether these lines, which make up one set, cost less with the offer than with its rivals.
-pub fn is_cheaper(plan: Plan, mix: Mix, lines: [Line], is_rival: fn(OfferIndex) -> Bool) -> Bool {
-  own_total(mix, lines) < rivals_total(plan, mix, lines, is_rival)
+pub fn is_cheaper(
+  plan: Plan,
+  at: OfferIndex,
+  mix: Mix,
+  lines: [Line],
+  is_rival: fn(OfferIndex) -> Bool,
+) -> Bool {
+  own_total(mix, lines) < rivals_total(plan, at, mix, lines, is_rival)
 }
 
 // What a deal charges for lines that make up one of its sets.
@@ -120,11 +131,12 @@ pub fn own_total(mix: Mix, lines: [Line]) -> Reais {
 // mix-and-match in a basket, and a large set may reach dozens, so it gets one family at a time.
 pub fn rivals_total(
   plan: Plan,
+  at: OfferIndex,
   mix: Mix,
   lines: [Line],
   is_rival: fn(OfferIndex) -> Bool,
 ) -> Reais {
-  if lines.size <= 2 { return lowest_total(plan, lines, is_rival) }
+  if lines.size <= 2 { return lowest_total(plan, at, lines, is_rival) }
 
   products = lines.map(line => candidates.candidate_for(plan, line.product, mix, other => {
     is_smaller(plan, other, mix) and is_rival(other)
@@ -133,7 +145,7 @@ pub fn rivals_total(
   var lowest: Reais = 0.00
   for family in candidates.families(products) {
     own = lines.filter(line => family.any(member => member.product == line.product))
-    lowest += lowest_total(plan, own, other => is_smaller(plan, other, mix) and is_rival(other))
+    lowest += lowest_total(plan, at, own, other => is_smaller(plan, other, mix) and is_rival(other))
   }
 
   // A rival with as large a set takes all of the units or none, so it needn't join the families.
@@ -148,6 +160,20 @@ pub fn rivals_total(
   lowest
 }
 
+// Prices a basket, as part of the work of judging an offer.
+fn lowest_total(
+  plan: Plan,
+  judged: OfferIndex,
+  lines: [Line],
+  may_use: fn(OfferIndex) -> Bool,
+) -> Reais {
+  claim if succeeds { is_lowest(plan, units_of(lines), may_use, result) }
+
+  priced = advertised.priced(plan, lines, may_use)
+  Effort.spend(judged, priced.steps)
+  priced.total
+}
+
 // Tries just the sets that are all of one product.
 fn plain_set(
   plan: Plan,
@@ -157,7 +183,7 @@ fn plain_set(
 ) -> List<Line>? {
   for product in plan.offers[at].products {
     lines: List<Line> = [plan.line(product, mix.size)]
-    if is_cheaper(plan, mix, lines, is_rival) { return lines }
+    if is_cheaper(plan, at, mix, lines, is_rival) { return lines }
   }
 
   none
@@ -197,6 +223,7 @@ fn mixed_set(
       }
 
       shortlists = families.map(family => candidates.shortlist(family, cutoff))
+      Effort.spend(at, products.size / 16)
       round = Round { plan, offer: at, mix, cutoff, variety }
       set = round.best_set(shortlists, is_rival, edit tangled_picks)
       if set.score + allowance(mix, cutoff) > 0.00 { return set.lines }
@@ -263,6 +290,7 @@ fn Round.best_set(
     }
 
     picks = @best_picks(shortlist, fewest_units, is_rival, edit tangled_picks)
+    Effort.spend(@offer, best.size * picks.size / 2)
     next = joined(best, picks, @mix.size)
     proof if @is_complete(shortlists) {
       one_more_family(
@@ -484,7 +512,7 @@ fn Round.try_pick(
   if lines.size >= 3 { tangled_picks += 1 }
   if tangled_picks > most_tangled_picks { fail TooTangled { offer: @offer } }
 
-  lowest = lowest_total(@plan, lines, is_rival)
+  lowest = lowest_total(@plan, @offer, lines, is_rival)
   score = lowest - weight(lines, @cutoff)
   if best is none or (best is some(kept) and kept.score < score) {
     best = Pick { lines: copy lines, score }

@@ -140,10 +140,10 @@ test "the shortlists never hide a set that has an advantage" {
 
     has_advantage = all_baskets(plan, march(1), most_units: mix.size)
       .filter(basket => basket.lines.sum(line => Int(line.count)) == mix.size)
-      .any(basket => is_cheaper(plan, mix, basket.lines, other => other != 0))
+      .any(basket => is_cheaper(plan, 0, mix, basket.lines, other => other != 0))
     found = find(plan, 0, mix, other => other != 0)
     expect (found is not none) == has_advantage
-    if found is some(lines) { expect is_cheaper(plan, mix, lines, other => other != 0) }
+    if found is some(lines) { expect is_cheaper(plan, 0, mix, lines, other => other != 0) }
     if has_advantage { mixed_only += 1 }
   }
 
@@ -157,8 +157,8 @@ test "a set costs the same by families as it does all at once" (seed: u64) {
     mix = Mix { size, charge: :pay_for(1) }
     for basket in all_baskets(plan, march(1), most_units: size) {
       if basket.lines.sum(line => Int(line.count)) < size { continue }
-      expect rivals_total(plan, mix, basket.lines, other => other != 1)
-        == lowest_total(plan, basket.lines, other => other != 1)
+      expect rivals_total(plan, 1, mix, basket.lines, other => other != 1)
+        == advertised.lowest_total(plan, basket.lines, other => other != 1)
     }
   }
 }
@@ -169,6 +169,7 @@ test "a set is priced at once, though its brands' dear and cheap beers are far a
   free = lines.chunks(4).map(brand => brand.map(line => line.shelf.units).sorted()[1])
   expect rivals_total(
     plan,
+    0,
     Mix { size: 96, charge: :pay_for(80) },
     lines,
     other => other != 0,

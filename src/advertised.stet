@@ -68,19 +68,28 @@ fn lowest_alone(plan: Plan, unit: Unit, may_use: fn(OfferIndex) -> Bool) -> Reai
 type Filled = List<Int>
 type Totals = Map<Filled, Reais>
 
-// An offer does best by making sets from its dearest units down. So this takes the units in that
-// order, and keeps the lowest total so far for each way that sets can be left unfinished.
 pub fn lowest_total(plan: Plan, lines: [Line], may_use: fn(OfferIndex) -> Bool) -> Reais {
   claim is_lowest(plan, units_of(lines), may_use, result)
+
+  priced(plan, lines, may_use).total
+}
+
+// `steps` is the work that it took to find the total, as src/effort.stet measures it.
+pub data Priced { total: Reais, steps: Int }
+
+// An offer does best by making sets from its dearest units down. So this takes the units in that
+// order, and keeps the lowest total so far for each way that sets can be left unfinished.
+pub fn priced(plan: Plan, lines: [Line], may_use: fn(OfferIndex) -> Bool) -> Priced {
+  claim is_lowest(plan, units_of(lines), may_use, result.total)
 
   units = units_of(lines)
   mixes = mixes_for(plan, lines, may_use)
   if mixes.size == 1 and mixes[0].mix.size <= largest_listed_set {
-    return with_one_mix(plan, units, mixes, may_use)
+    return Priced { total: with_one_mix(plan, units, mixes, may_use), steps: 2 * units.size }
   }
 
   none_filled: Filled = List.filled(mixes.size, 0)
-  var totals: Totals = Map()
+  var totals: Totals = Map(), steps = 0
   totals[none_filled] = 0.00
   proof at_the_start(plan, units, may_use, mixes, totals, none_filled)
 
@@ -92,12 +101,13 @@ pub fn lowest_total(plan: Plan, lines: [Line], may_use: fn(OfferIndex) -> Bool) 
     next = step.advance(totals)
     proof step_misses_no_way(plan, units, may_use, step, totals, next, at)
     proof step_has_only_ways(plan, units, may_use, step, totals, next, at)
+    steps += 1 + next.size
     totals = next
   }
 
   lowest = totals.get(none_filled) else panic("a basket can always be bought without any sets")
   proof at_the_end(plan, units, may_use, mixes, totals, none_filled, lowest)
-  lowest
+  Priced { total: lowest, steps }
 }
 
 // The list keeps even the sets that can't be finished, so it can be slower for a larger set.

@@ -51,7 +51,13 @@ fn sample(
   Sample {
     offer,
     advertised: advantage.own_total(mix, lines),
-    without_offer: advantage.rivals_total(plan, mix, lines, at => at != offer and kept.has(at)),
+    without_offer: advantage.rivals_total(
+      plan,
+      offer,
+      mix,
+      lines,
+      at => at != offer and kept.has(at),
+    ),
     lines,
   }
 }
@@ -90,7 +96,7 @@ fn telling_set(
     if other == shared { continue }
     units_tried += mix.size
     lines: List<Line> = [plan.line(other, mix.size - 1), plan.line(shared, 1)]
-    if advantage.is_cheaper(plan, mix, lines, is_rival) { return lines }
+    if advantage.is_cheaper(plan, offer, mix, lines, is_rival) { return lines }
   }
 
   if searched.get(offer) is some(lines) { return lines }

@@ -4,6 +4,7 @@ import ./advantage { TooTangled }
 import ./conflicts { Conflict }
 import ./cutting { MaxProducts }
 import ./decisions { Decided }
+import ./effort { Allowance, Effort }
 import ./plan { Plan }
 import ./release { Refusal, Release }
 import ./schedule { Dated }
@@ -37,6 +38,7 @@ pub fn of(
   given: [TestBasket],
   decided: Decided = Set(),
   max_products: MaxProducts? = none,
+  most_steps: Int = effort.most_steps,
 ) -> Outcome {
   // A file is only released if it was approved for this plan, with all of these baskets,
   // this limit and just the withdrawals that are reported. Nobody pays more for what else its
@@ -55,7 +57,7 @@ pub fn of(
   // Nothing is withdrawn without a decision, in a held store either.
   claim schedule.are_called_for(plan, decided, result.withdrawn)
 
-  planned = schedule.of(plan, decided) catch e {
+  planned = with Effort = Allowance { steps: most_steps } { schedule.of(plan, decided) } catch e {
     plain = schedule.plain_conflicts_of(plan)
     return Outcome { verdict: :undecided(e, plain), dropped: [], withdrawn: [] }
   }

@@ -1,6 +1,8 @@
 import ./checkout { Checkout }
 import ./model { all_baskets, crowded_plan, largest_crowded_set, random_decisions, random_plan }
-import ./samples { march }
+import ./deals { Product }
+import ./plan { Offer }
+import ./samples { juice_plan, march, offer, orange, pay_for, percent_off }
 
 // A group as its file has it: its own record, and then its products'.
 type Written { head: Text, items: List<Text> }
@@ -59,4 +61,36 @@ test "a limit changes no price or report, and only holds a store for a long mix-
     expect Checkout.ring_up(cut.file, plan.store, baskets)
       == Checkout.ring_up(whole.file, plan.store, baskets)
   }
+}
+
+// 24 for 20 on 24 beers that each have 2 for 1, and a new discount on bread each day.
+fn beer_and_bread(days: Int) -> Plan {
+  beers = List.filled_by(24, at => Product.of(orange + at) else panic("fits"))
+  var offers = beers.map(beer => offer(beer, pay_for(2, 1), [beer], 1, days))
+  offers.push(offer(1, pay_for(24, 20), beers, 1, days))
+  for day in 1..=days {
+    offers.push(offer(100 + day, percent_off(10), [orange + 24], day, day))
+  }
+
+  juice_plan(offers, [4.00; 25])
+}
+
+test "a store is too tangled once the work of all its days is over the limit" {
+  expect of(beer_and_bread(1), [], most_steps: 500_000).verdict is :in_conflict(found)
+    and found.size == 24
+  expect of(beer_and_bread(30), [], most_steps: 500_000).verdict is :undecided(tangled, [])
+    and tangled.offer == 24
+}
+
+test "the limit on work holds a store or changes nothing, wherever it's reached" (seed: u64) {
+  plan = crowded_plan(seed, days: 3)
+  decided = random_decisions(plan, seed)
+  var most_steps = 1
+  while of(plan, [], decided, most_steps: most_steps)
+      is Outcome { verdict: :undecided(_, plain), dropped, withdrawn } {
+    expect plain == schedule.plain_conflicts_of(plan) and dropped == [] and withdrawn == []
+    most_steps *= 2
+  }
+
+  expect of(plan, [], decided, most_steps: most_steps) == of(plan, [], decided)
 }

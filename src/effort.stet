@@ -1,0 +1,26 @@
+// Limits the work of judging one store, so that one store can't hold up the whole run. It counts
+// steps and not seconds, so that the same tables always give the same files.
+
+import ./advantage { TooTangled }
+import ./plan { OfferIndex }
+
+// A step is about as long as the pricer takes for one entry of its table, and this many take about
+// a minute. A store that's released within a minute must not be held, so don't make it fewer.
+pub const most_steps = 1_500_000_000
+
+pub port Effort {
+  // Records some work that was done to judge an offer, and fails once there has been too much.
+  spend(offer: OfferIndex, steps: Int) fails TooTangled
+}
+
+pub data Allowance { steps: Int }
+
+pub Allowance is Effort {
+  fn spend(edit self, offer: OfferIndex, steps: Int) {
+    if steps > @steps { fail TooTangled { offer } }
+    @steps -= steps
+  }
+}
+
+// This is for tests that judge an offer or a day by itself. outcome.of gives each store its own.
+default Effort = Allowance { steps: most_steps }
