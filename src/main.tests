@@ -583,3 +583,68 @@ test "a date is taken just if it's in 2000 or later, in either form, wherever it
     }
   })
 }
+
+fn barcodes(first: Int, count: Int) -> Text {
+  List.filled_by(count, at => "{first + at}").join(" ")
+}
+
+// Store 1's prices for the barcodes from 1 to `count`.
+fn numbered_prices(count: Int, centavos: fn(Int) -> Int) -> Text {
+  rows = List.filled_by(count, at => "1;{at + 1};P{at + 1};{Reais.units(centavos(at + 1))}\n")
+  "store;product;name;price\n" + rows.join("")
+}
+
+test "a large set over many brands holds its own store, and no other" with scenarios {
+  quarter = "2027-01-01;2027-03-31\n"
+  prices = numbered_prices(100, beer => 399 + 10 * (beer % 7)) + "2;9000;Pão;8,00\n"
+  var offers = "1;Oferta;48 for 40;{barcodes(1, 100)};1;{quarter}22;Pão;10% off;9000;2;{quarter}"
+  for at in 0..20 {
+    offers.add("{2 + at};Oferta;3 for 2;{barcodes(1 + 5 * at, 5)};1;{quarter}")
+  }
+
+  with_tool(() => {
+    expect write_with("", prices, offers) == CommandResult {
+      exit_code: 1,
+      stdout: "store 1: HELD for 20 conflicts, see conflicts.csv\n"
+        + "store 2: released, with 1 group and 4 test baskets\n",
+    }
+  })
+}
+
+test "a store-wide set conflicts with a store-wide discount and each half-price offer"
+    with scenarios {
+  days = "all;2027-01-01;2027-01-14\n"
+  everything = barcodes(1, 600)
+  var offers = "1;Oferta;12 for 11;{everything};{days}2;Oferta;5% off;{everything};{days}"
+  for at in 0..40 {
+    offers.add("{3 + at};Oferta;50% off;{barcodes(1 + 10 * at, 10)};{days}")
+  }
+
+  with_tool(() => {
+    expect write_with("", numbered_prices(600, product => 400 + product * 137 % 400), offers)
+      == CommandResult {
+        exit_code: 1,
+        stdout: "store 1: HELD for 41 conflicts, see conflicts.csv\n",
+      }
+  })
+}
+
+test "a long mix-and-match holds its store, while another store's discount is cut" with scenarios {
+  offers = """
+    101;Lanche;3 for 2;11 12 31;1;01/03/2027;14/03/2027
+    102;Sucos;10% off;11 12;2;01/03/2027;14/03/2027
+    """
+  with_tool(() => {
+    expect write_with(
+      "--max-products 1",
+      four_products + "2;11;Laranja;6,00\n2;12;Uva;8,00",
+      offers,
+    )
+      == CommandResult {
+        exit_code: 1,
+        stdout: "store 1: HELD for 1 mix-and-match offer that can't be cut to --max-products: "
+          + "101 (Lanche) has 3 products\n"
+          + "store 2: released, with 2 groups and 8 test baskets\n",
+      }
+  })
+}
