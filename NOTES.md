@@ -1,11 +1,7 @@
 # Notes
 
 ## Open questions
-- What should happen to a mix-and-match group that has more products than `--max-products`? The ticket
-  for that option cuts every long group, but a checkout only counts a set within one group. Cut in
-  two, 3 for 2 on juice would charge in full for a basket with juices from both pieces, against
-  rule 2 and SPEC.md. Written whole, it would break rule 13. So for now its store is held, and head
-  office has to shorten the offer or raise the limit.
+None.
 
 ## Rules that must always hold
 The advertised plan is what's left of the planned offers after the withdrawals. Rules 1 to 6 are
@@ -32,8 +28,8 @@ about that plan.
     dropped offer or withdrawal.
 15. A decision never applies to an offer whose name differs from the one in its row.
 16. A run's own decisions.csv can always be passed back with the same offers.
-17. The limit on a store's work holds no store that the program released within a minute before it
-    had that limit.
+17. The limit on a store's work changes no file that's released, and holds no store that was released
+    within a minute before there was a limit.
 
 ## Other rules
 - Overlapping offers don't stack. Each unit takes part in one offer at most.
@@ -63,9 +59,10 @@ about that plan.
 - `--max-products` counts the products that a group would have in its store's file, after any
   withdrawals and after neighboring days are joined. So a long offer that's dropped, or of which the
   store sells few products, holds nothing back.
-- A mix-and-match group that's too long holds back the whole file of its store, for all dates, and the
-  summary names each such offer once. The store keeps its rows in dropped.csv and withdrawn.csv. A
-  store that has a conflict or is too tangled is only reported for that, since it has no groups yet.
+- A mix-and-match group that's over `--max-products` is never cut. It holds back the whole file of its
+  store, for all dates, and the summary names each such offer once. The store keeps its rows in
+  dropped.csv and withdrawn.csv. A store that has a conflict or is too tangled is only reported for
+  that, since it has no groups yet.
 - A mix-and-match's basket in a conflict has the shared product if one of the offer's first products
   can fill the rest of the set: the first 100 for a set of 3, 25 for a set of 12, and so on. Otherwise
   it may be any set that needs the offer.

@@ -1,4 +1,6 @@
 # Reviews
+Both bugs below have been fixed, and test/many_brands.py and test/store_wide.py run their plans. The
+owner has answered the questions: see NOTES.md and README.md for what holds today.
 
 ## 2027-01-09, of 96e80be
 One bug was found. No released file charged a wrong price for the tables as they were read, and
