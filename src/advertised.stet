@@ -211,6 +211,8 @@ fn Step.advance_list(self, totals: [Reais]) -> List<Reais> {
 
   for filled, total in totals {
     invariant totals.size <= next.size <= offer.mix.size
+
+    // The unit has joined a set in each of the entries so far.
     invariant @is_list_step(totals, next, filled)
 
     joined = (filled + 1) % offer.mix.size

@@ -436,8 +436,6 @@ proof fn finished_entry_is_lowest(
     prove every offer in mixes { units_in(way, offer) % offer.mix.size == 0 } by {
       whole_sets_leave_none_over(way, offer)
     }
-
-    prove filled_by(mixes, way) == none_filled
   }
 
   prove every way: List<Bought> {
@@ -568,7 +566,6 @@ proof fn list_at_the_start(
   claim list_has_only_ways(plan, units, may_use, mixes, totals, 0)
 
   prove filled_by(mixes, []) == [0]
-  prove buys(plan, units[..0], may_use, []) and is_entry(mixes, [], [0], totals[0])
 }
 
 proof fn list_step_misses_no_way(
