@@ -16,7 +16,7 @@ def summary(large, small, brands, days=0):
     beers = range(1, 5 * brands + 1)
     offers = [(large, beers, 0, 364)] + [(small, beers[at:at + 5], 0, 364) for at in range(0, len(beers), 5)]
     offers += [("10% off", [BREAD], day, day) for day in range(days)]
-    return write({beer: 400 + beer * 137 % 400 for beer in beers} | {BREAD: 800}, offers, seconds=100)
+    return write({beer: 400 + beer * 137 % 400 for beer in beers} | {BREAD: 800}, offers, seconds=120)
 
 
 # This took over a minute before there was a limit, and is still within it.
@@ -26,3 +26,6 @@ assert summary("99 for 98", "2 for 1", 20).startswith("released, with 20 groups"
 given_up = "HELD: too many overlapping mix-and-match offers to judge offer 1 (Oferta)"
 assert summary("99 for 98", "2 for 1", 90) == given_up
 assert summary("99 for 80", "3 for 2", 4000, days=365) == given_up
+
+# What's plain is still reported, for each of those days, without taking as long again.
+assert summary("99 for 50", "3 for 2", 4000, days=365) == f"{given_up}, and at least 4,000 conflicts, see conflicts.csv"

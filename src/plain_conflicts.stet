@@ -80,7 +80,7 @@ fn sample(
 
   plain = sets.get(offer)
     else return conflicts.unit_sample(plan, offer, shared, at => plan.offers[at].runs_on(date))
-  other = plan.offers[offer].products.keys().first_where(product => product != shared) else shared
+  other = first_other(plan.offers[offer].products, shared) else shared
   for set in [
     SimpleSet { ..plain, bulk: other, last: shared },
     SimpleSet { ..plain, last: shared },
@@ -90,6 +90,15 @@ fn sample(
   }
 
   panic("the plain set needs its offer")
+}
+
+// This makes no list of the products, which would be done for each conflict of each day.
+fn first_other(products: Set<Product>, than: Product) -> Product? {
+  for product in products {
+    if product != than { return product }
+  }
+
+  none
 }
 
 // Returns none unless the set would cost more without its offer, even with all the day's others.
