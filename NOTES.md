@@ -77,10 +77,10 @@ about that plan.
 - So is a store whose mix-and-match offers take about a minute to judge, over all its days and rounds,
   as with 99 for 98 on all beer and 2 for 1 on each of 90 brands. The work is counted and not timed,
   so the same tables give the same answer on any machine. Ringing up the test baskets doesn't count.
-- At any of these limits, in any round, the store has no withdrawals. conflicts.csv lists its plain conflicts
-  as planned, decided or not, on all of its days, and no others, and decisions.csv has their pairs.
-  The summary adds "and at least N conflicts" if there are any, and the other reports have no rows
-  for it. A conflict is plain on a day if two offers share a product and both are plainly needed:
+- At any of these limits, in any round, the store has no withdrawals. conflicts.csv lists its plain
+  conflicts as planned, decided or not, on all of its days, and no others, and decisions.csv has their
+  pairs. The summary adds "and at least N conflicts" if there are any, and the other reports have no
+  rows for it. A conflict is plain on a day if two offers share a product and both are plainly needed:
   - A mix-and-match is, if one set of it, all of any one product, would cost more without it, even
     using all the day's other offers.
   - A discount is for a product, if it lowers the price and is that product's best. A tie goes to the

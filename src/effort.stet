@@ -4,8 +4,8 @@
 import ./advantage { TooTangled }
 import ./plan { OfferIndex }
 
-// A step is about as long as the pricer takes for one entry of its table, and this many take about
-// a minute. A store that's released within a minute must not be held, so don't make it fewer.
+// A step is about as long as the pricer takes for one entry of its table, and callers scale their
+// other work to that. This many take about a minute. Fewer would break rule 17 of NOTES.md.
 pub const most_steps = 1_500_000_000
 
 pub port Effort {
