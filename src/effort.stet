@@ -5,7 +5,8 @@ import ./advantage { TooTangled }
 import ./plan { OfferIndex }
 
 // A step is about as long as the pricer takes for one entry of its table, and callers scale their
-// other work to that. This many take about a minute. Fewer would break rule 17 of NOTES.md.
+// other work to that. This many take a minute where they run quickest, so with fewer, a store that
+// can be judged within a minute could be held.
 pub const most_steps = 1_500_000_000
 
 pub port Effort {

@@ -28,7 +28,8 @@ def bread(days):
     return [("10% off", [BREAD], day, day) for day in range(days)]
 
 
-# The first table of REVIEWS.md.
+# Each brand has five beers, at seven prices in all. A set that's spread over the brands needs the large
+# offer, and a set of one brand needs that brand's. A new discount on bread has each day judged anew.
 for large, small, count, days in [
     ("48 for 40", "3 for 2", 20, 0),
     ("48 for 40", "3 for 2", 16, 0),

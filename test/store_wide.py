@@ -35,7 +35,8 @@ def expect_conflicts(prices, mix, wide, deep, count=2000):
             assert "%" not in deep or without_offer == sum(alone(unit, day) for unit in units)
 
 
-# The second table of REVIEWS.md.
+# The small offers are 2,000 discounts on ten products each. At 50% off, no set with one of their products
+# needs the mix-and-match, so looking for one is in vain. At 40% off, or with no wide discount, one does.
 for deals in [
     ("12 for 11", "5% off", "50% off"),
     ("6 for 5", "10% off", "50% off"),
