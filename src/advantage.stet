@@ -32,7 +32,7 @@ pub data TooTangled { offer: OfferIndex }
 pub fn find(plan: Plan, at: OfferIndex, mix: Mix, is_rival: fn(OfferIndex) -> Bool) -> List<Line>? {
   claim if succeeds and result is none { matches_every_set(plan, at, mix, is_rival) }
 
-  if plain_set(plan, at, mix, is_rival) is some(lines) { return lines }
+  if single_product_set(plan, at, mix, is_rival) is some(lines) { return lines }
 
   // An offer that's beaten is nearly always beaten by the discounts or by one other offer, which is
   // much quicker to show.
@@ -48,7 +48,8 @@ pub fn find(plan: Plan, at: OfferIndex, mix: Mix, is_rival: fn(OfferIndex) -> Bo
   }
 
   for rival in plan.overlapping(at) {
-    if not is_rival(rival) or plain_set(plan, at, mix, other => other == rival) is not none {
+    if not is_rival(rival)
+        or single_product_set(plan, at, mix, other => other == rival) is not none {
       continue
     }
 
@@ -175,7 +176,7 @@ fn lowest_total(
 }
 
 // Tries just the sets that are all of one product.
-fn plain_set(
+fn single_product_set(
   plan: Plan,
   at: OfferIndex,
   mix: Mix,

@@ -136,7 +136,7 @@ test "the shortlists never hide a set that has an advantage" {
   for _ in 0..20_000 {
     plan = close_contest(edit rng)
     :mix(mix) = plan.offers[0].deal else panic("the first offer is a mix-and-match")
-    if plain_set(plan, 0, mix, other => other != 0) is not none { continue }
+    if single_product_set(plan, 0, mix, other => other != 0) is not none { continue }
 
     has_advantage = all_baskets(plan, march(1), most_units: mix.size)
       .filter(basket => basket.lines.sum(line => Int(line.count)) == mix.size)

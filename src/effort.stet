@@ -14,9 +14,9 @@ pub port Effort {
   spend(offer: OfferIndex, steps: Int) fails TooTangled
 }
 
-pub data Allowance { steps: Int }
+pub data Quota { steps: Int }
 
-pub Allowance is Effort {
+pub Quota is Effort {
   fn spend(edit self, offer: OfferIndex, steps: Int) {
     if steps > @steps { fail TooTangled { offer } }
     @steps -= steps
@@ -24,4 +24,4 @@ pub Allowance is Effort {
 }
 
 // This is for tests that judge an offer or a day by itself. outcome.of gives each store its own.
-default Effort = Allowance { steps: most_steps }
+default Effort = Quota { steps: most_steps }

@@ -4,7 +4,7 @@ import ./advantage { TooTangled }
 import ./conflicts { Conflict }
 import ./cutting { MaxProducts }
 import ./decisions { Decided }
-import ./effort { Allowance, Effort }
+import ./effort { Effort, Quota }
 import ./plan { Plan }
 import ./release { Refusal, Release }
 import ./schedule { Dated }
@@ -15,13 +15,13 @@ import ./withdrawals { Withdrawal }
 pub type Verdict =
   | released(Release, groups: Size)
   | in_conflict(List<Dated<Conflict>>)
-  | undecided(TooTangled, plain: List<Dated<Conflict>>)
+  | too_tangled(TooTangled, plain: List<Dated<Conflict>>)
   | refused(Refusal)
 
 // The conflicts that are reported.
 pub fn Verdict.conflicts(self) -> [Dated<Conflict>] {
   match self {
-    :in_conflict(found) | :undecided(_, found) => found
+    :in_conflict(found) | :too_tangled(_, found) => found
     :released(..) | :refused(_) => []
   }
 }
@@ -57,9 +57,9 @@ pub fn of(
   // Nothing is withdrawn without a decision, in a held store either.
   claim schedule.are_called_for(plan, decided, result.withdrawn)
 
-  planned = with Effort = Allowance { steps: most_steps } { schedule.of(plan, decided) } catch e {
+  planned = with Effort = Quota { steps: most_steps } { schedule.of(plan, decided) } catch e {
     plain = schedule.plain_conflicts_of(plan)
-    return Outcome { verdict: :undecided(e, plain), dropped: [], withdrawn: [] }
+    return Outcome { verdict: :too_tangled(e, plain), dropped: [], withdrawn: [] }
   }
 
   (dropped, withdrawn) = (planned.dropped, planned.withdrawn)

@@ -78,7 +78,7 @@ fn beer_and_bread(days: Int) -> Plan {
 test "a store is too tangled once the work of all its days is over the limit" {
   expect of(beer_and_bread(1), [], most_steps: 500_000).verdict is :in_conflict(found)
     and found.size == 24
-  expect of(beer_and_bread(30), [], most_steps: 500_000).verdict is :undecided(tangled, [])
+  expect of(beer_and_bread(30), [], most_steps: 500_000).verdict is :too_tangled(tangled, [])
     and tangled.offer == 24
 }
 
@@ -87,7 +87,7 @@ test "the limit on work holds a store or changes nothing, wherever it's reached"
   decided = random_decisions(plan, seed)
   var most_steps = 1
   while of(plan, [], decided, most_steps: most_steps)
-      is Outcome { verdict: :undecided(_, plain), dropped, withdrawn } {
+      is Outcome { verdict: :too_tangled(_, plain), dropped, withdrawn } {
     expect plain == schedule.plain_conflicts_of(plan) and dropped == [] and withdrawn == []
     most_steps *= 2
   }

@@ -58,7 +58,7 @@ pub fn summary(plan: Plan, verdict: Verdict) -> Text {
       count = long.size.with_noun("mix-and-match offer", "mix-and-match offers")
       "HELD for {count} that can't be cut to --max-products: {long.join(", ")}"
     }
-    :undecided(tangled, plain) => {
+    :too_tangled(tangled, plain) => {
       offer = label(plan, tangled.offer)
       held = "HELD: too many overlapping mix-and-match offers to judge offer {offer}"
       if plain.is_empty() { held } else { "{held}, and at least {conflict_count(plain)}" }

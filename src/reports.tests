@@ -62,7 +62,7 @@ test "a long mix-and-match that's dropped or withdrawn holds nothing back" {
 
 test "a tangled store's summary has no count if it has no plain conflict" {
   plan = juice_plan([offer(1, pay_for(3, 2), [orange, grape])])
-  expect summary(plan, :undecided(TooTangled { offer: 0 }, []))
+  expect summary(plan, :too_tangled(TooTangled { offer: 0 }, []))
     == "HELD: too many overlapping mix-and-match offers to judge offer 1 (offer 1)"
 }
 
@@ -208,7 +208,7 @@ test "a tangled store reports just its plain conflicts, on all its days, with ba
   plan = Plan.new(7, shelf, whole.flat_map(one => one.offers))
   names: Names = Map.of(shelf.keys(), product => (product, "{product}"))
   result = outcome.of(plan, [])
-  expect result.verdict is :undecided(..)
+  expect result.verdict is :too_tangled(..)
   expect Report.dropped.rows(plan, names, result) == ""
 
   rows = csv.rows(Report.conflicts.rows(plan, names, result), ';')

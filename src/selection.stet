@@ -20,10 +20,11 @@ type Swaps = Int where 0 <= it <= most_swaps
 
 // Whatever the day's offers let a customer buy, its discounts and the kept offers do for no more.
 pub spec fn is_enough(plan: Plan, date: time.Date, kept: Kept) -> Bool {
-  are_matched(plan, at => runs(plan, at, date), at => is_left(plan, date, kept, at))
+  are_matched(plan, at => runs(plan, at, date), at => is_selected(plan, date, kept, at))
 }
 
-pub spec fn is_left(plan: Plan, date: time.Date, kept: Kept, at: OfferIndex) -> Bool {
+// One of the day's discounts, or a mix-and-match that hasn't been dropped.
+pub spec fn is_selected(plan: Plan, date: time.Date, kept: Kept, at: OfferIndex) -> Bool {
   runs(plan, at, date) and (plan.offers[at].deal is :discount(_) or kept.has(at))
 }
 
@@ -35,7 +36,7 @@ pub fn of(plan: Plan, date: time.Date) -> Kept {
   var mixes = List<(Int, OfferIndex)>(), kept: Kept = Set()
   for at, offer in plan.offers {
     invariant every done in 0..at {
-      if runs(plan, done, date) { is_left(plan, date, kept, done) }
+      if runs(plan, done, date) { is_selected(plan, date, kept, done) }
     }
 
     if offer.deal is :mix(mix) and offer.runs_on(date) {
@@ -45,7 +46,7 @@ pub fn of(plan: Plan, date: time.Date) -> Kept {
   }
 
   // Nothing has been dropped yet.
-  proof more_offers_match(plan, at => runs(plan, at, date), at => is_left(plan, date, kept, at))
+  proof more_offers_match(plan, at => runs(plan, at, date), at => is_selected(plan, date, kept, at))
 
   in_turn = mixes.sorted_by(((size, at)) => (size, -at)).map(((_, at)) => at)
   drop_beaten(plan, date, edit kept, in_turn)

@@ -158,7 +158,8 @@ fn arrange(plan: Plan, date: time.Date, mixes: Kept) -> Day {
     }
 
     invariant every done in 0..at {
-      if selection.is_left(plan, date, mixes, done) and not plan.offers[done].products.is_empty() {
+      if selection.is_selected(plan, date, mixes, done)
+          and not plan.offers[done].products.is_empty() {
         is_kept(plan, date, needed, done)
       }
     }
@@ -174,13 +175,13 @@ fn arrange(plan: Plan, date: time.Date, mixes: Kept) -> Day {
 
   proof more_offers_match(
     plan,
-    at => selection.is_left(plan, date, mixes, at),
+    at => selection.is_selected(plan, date, mixes, at),
     at => is_kept(plan, date, needed, at),
   )
   proof match_in_turn(
     plan,
     at => runs(plan, at, date),
-    at => selection.is_left(plan, date, mixes, at),
+    at => selection.is_selected(plan, date, mixes, at),
     at => is_kept(plan, date, needed, at),
   )
 
