@@ -21,12 +21,6 @@ import ./proofs/cutoffs { allowance_of, weight_of }
 import ./receipts { can_buy, is_stocked, set_price }
 import ./ways { Unit, is_lowest, units_like, units_of }
 
-// Where a large set's rivals also overlap each other, the search is exponential. It then gives up
-// after this many picks of three or more products, and never guesses.
-const most_tangled_picks = 100_000
-
-pub data TooTangled { offer: OfferIndex }
-
 // Returns a set that's cheaper with the offer than with any use of its rivals, or none if there's
 // no such set. It prefers sets of few different products.
 pub fn find(plan: Plan, at: OfferIndex, mix: Mix, is_rival: fn(OfferIndex) -> Bool) -> List<Line>? {
@@ -213,7 +207,8 @@ fn mixed_set(
   families = candidates.families(products)
   cutoffs = candidates.cutoffs(mix, products)
 
-  var tangled_picks = 0, variety = 1
+  Effort.start_picking()
+  var variety = 1
   loop {
     invariant variety >= 1
 
@@ -226,7 +221,7 @@ fn mixed_set(
       shortlists = families.map(family => candidates.shortlist(family, cutoff))
       Effort.spend(at, products.size / 16)
       round = Round { plan, offer: at, mix, cutoff, variety }
-      set = round.best_set(shortlists, is_rival, edit tangled_picks)
+      set = round.best_set(shortlists, is_rival)
       if set.score + allowance(mix, cutoff) > 0.00 { return set.lines }
 
       if variety < mix.size and shortlists.any(shortlist => shortlist.size > variety) {
@@ -270,12 +265,7 @@ fn allowance(mix: Mix, cutoff: Price) -> Reais {
   }
 }
 
-fn Round.best_set(
-  self,
-  shortlists: [List<Product>],
-  is_rival: fn(OfferIndex) -> Bool,
-  edit tangled_picks: Int,
-) -> Pick {
+fn Round.best_set(self, shortlists: [List<Product>], is_rival: fn(OfferIndex) -> Bool) -> Pick {
   claim if succeeds and @is_complete(shortlists) {
     @bounds(is_rival, all_of(shortlists), @mix.size, result.score.units)
   }
@@ -290,7 +280,7 @@ fn Round.best_set(
       @has_picks(is_rival, all_of(shortlists[..at]), best, fewest_units) and has_empty_pick(best)
     }
 
-    picks = @best_picks(shortlist, fewest_units, is_rival, edit tangled_picks)
+    picks = @best_picks(shortlist, fewest_units, is_rival)
     Effort.spend(@offer, best.size * picks.size / 2)
     next = joined(best, picks, @mix.size)
     proof if @is_complete(shortlists) {
@@ -319,7 +309,6 @@ fn Round.best_picks(
   shortlist: [Product],
   fewest_units: Int,
   is_rival: fn(OfferIndex) -> Bool,
-  edit tangled_picks: Int,
 ) -> Picks {
   require fewest_units >= 1
   claim if succeeds and @variety >= min(shortlist.size, @mix.size) {
@@ -337,7 +326,7 @@ fn Round.best_picks(
     }
 
     var best: Pick? = none
-    @try_each(shortlist, @variety, units, [], is_rival, edit best, edit tangled_picks)
+    @try_each(shortlist, @variety, units, [], is_rival, edit best)
     if best is some(pick) { picks[units] = pick }
   }
 
@@ -385,7 +374,6 @@ fn Round.try_each(
   lines: [Line],
   is_rival: fn(OfferIndex) -> Bool,
   edit best: Pick?,
-  edit tangled_picks: Int,
 ) {
   require units >= 1
   proved require are_stocked(@plan, lines)
@@ -412,16 +400,7 @@ fn Round.try_each(
     }
 
     spec before = best
-    @try_first(
-      product,
-      products[at + 1..],
-      variety,
-      units,
-      lines,
-      is_rival,
-      edit best,
-      edit tangled_picks,
-    )
+    @try_first(product, products[at + 1..], variety, units, lines, is_rival, edit best)
     prove products[at..] == [product] + products[at + 1..]
     proof still_covers(self, is_rival, before, best)
   }
@@ -443,7 +422,6 @@ fn Round.try_first(
   lines: [Line],
   is_rival: fn(OfferIndex) -> Bool,
   edit best: Pick?,
-  edit tangled_picks: Int,
 ) {
   require units >= 1
   proved require are_stocked(@plan, lines)
@@ -459,7 +437,7 @@ fn Round.try_first(
   }
 
   alone = @plan.line(first, units)
-  @try_pick(lines + [alone], is_rival, edit best, edit tangled_picks)
+  @try_pick(lines + [alone], is_rival, edit best)
   spec unit = unit_of(alone)
   proof all_of_first(self, is_rival, best, lines, alone)
   if variety == 1 {
@@ -481,15 +459,7 @@ fn Round.try_first(
 
     spec before = best
     line = @plan.line(first, count)
-    @try_each(
-      others,
-      variety - 1,
-      units - count,
-      lines + [line],
-      is_rival,
-      edit best,
-      edit tangled_picks,
-    )
+    @try_each(others, variety - 1, units - count, lines + [line], is_rival, edit best)
     proof still_covers(self, is_rival, before, best)
     proof if variety >= min(others.size + 1, units) {
       some_of_first(self, is_rival, best, lines, line, others, units)
@@ -499,19 +469,12 @@ fn Round.try_first(
   proof first_is_there(@plan, unit, others)
 }
 
-fn Round.try_pick(
-  self,
-  lines: [Line],
-  is_rival: fn(OfferIndex) -> Bool,
-  edit best: Pick?,
-  edit tangled_picks: Int,
-) {
+fn Round.try_pick(self, lines: [Line], is_rival: fn(OfferIndex) -> Bool, edit best: Pick?) {
   proved require are_stocked(@plan, lines)
   claim is_as_good(best, old best)
   claim if succeeds { @covers(is_rival, best, spelled_out(lines)) }
 
-  if lines.size >= 3 { tangled_picks += 1 }
-  if tangled_picks > most_tangled_picks { fail TooTangled { offer: @offer } }
+  if lines.size >= 3 { Effort.count_tangled_pick(@offer) }
 
   lowest = lowest_total(@plan, @offer, lines, is_rival)
   score = lowest - weight(lines, @cutoff)

@@ -1,10 +1,9 @@
 // Takes one store from its plan to a released file, or to the reason that there isn't one.
 
-import ./advantage { TooTangled }
 import ./conflicts { Conflict }
 import ./cutting { MaxProducts }
 import ./decisions { Decided }
-import ./effort { Effort, Quota }
+import ./effort { Effort, Quota, TooTangled }
 import ./plan { Plan }
 import ./release { Refusal, Release }
 import ./schedule { Dated }

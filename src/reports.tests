@@ -1,6 +1,6 @@
-import ./advantage { TooTangled }
 import ./checkout { Basket, Checkout }
 import ./deals { OfferId, Price, Reais }
+import ./effort { TooTangled }
 import ./model {
   crowded_plan, model_price, model_rounds, plain_overlaps, random_decisions, random_plan,
 }

@@ -4,19 +4,15 @@
 part proofs/selection
 
 import time
-import ./advantage { TooTangled, matches_every_set }
+import ./advantage { matches_every_set }
 import ./advertised { price_alone, runs }
 import ./deals { Product, SetSize }
+import ./effort { Effort }
 import ./plan { OfferIndex, Plan }
 import ./proofs/buying { buy_item, buy_with_match, match_in_turn, match_items, more_offers_match }
 import ./receipts { Item, are_matched, can_buy, is_item, price_of }
 
 pub type Kept = Set<OfferIndex>
-
-// Where many equal offers overlap, the choices among them grow exponentially. A search for one that
-// avoids a clash gives up after this many swaps, which takes some seconds, and never guesses.
-const most_swaps = 5_000
-type Swaps = Int where 0 <= it <= most_swaps
 
 // Whatever the day's offers let a customer buy, its discounts and the kept offers do for no more.
 pub spec fn is_enough(plan: Plan, date: time.Date, kept: Kept) -> Bool {
@@ -95,8 +91,8 @@ pub fn eased(plan: Plan, date: time.Date, take kept: Kept, contested: [Product])
     offers = plan.offers_of(product)
     while not stuck.has(offers) and groups_for(plan, date, kept, product) > 1 {
       search = Search { plan, date, fixed, start: kept, target: product }
-      var swaps: Swaps = 0
-      match search.relieve(kept, Set(), [], product, edit swaps) {
+      Effort.start_swapping()
+      match search.relieve(kept, Set(), [], product) {
         some(better) => kept = better
         none => stuck.add(offers)
       }
@@ -118,28 +114,22 @@ type Search {
 
 // Any answer has to do without one of the crowded product's offers, so this tries each in turn. The
 // ones that are `gone` may not come back. Doing without the `tried` ones has led to no answer.
-fn Search.relieve(
-  self,
-  kept: Kept,
-  gone: Kept,
-  tried: [OfferIndex],
-  crowded: Product,
-  edit swaps: Swaps,
-) -> Kept? {
+fn Search.relieve(self, kept: Kept, gone: Kept, tried: [OfferIndex], crowded: Product) -> Kept? {
   proved require is_enough(@plan, @date, kept)
   claim if succeeds and result is some(found) { is_enough(@plan, @date, found) }
 
-  // Every swap is counted towards the limit, so one store can't hold up the whole run.
-  claim old swaps + swapped_out.calls.size == swaps
+  // Every swap is counted towards the limit, and none is made beyond it, so one store can't hold up
+  // the whole run.
+  claim swapped_out.calls.size == Effort.count_swap.calls.count(call => call.result is not none)
+  claim Effort.start_swapping never called
 
   choices =
     @plan.offers_of(crowded).filter(at => kept.has(at) and not @fixed.has(at) and not tried.has(at))
   for turn, at in choices {
-    swaps = Swaps.of(swaps + 1) else fail TooTangled { offer: at }
+    Effort.count_swap(at)
     next = swapped_out(@plan, @date, kept, gone, at) else continue
     still_crowded = @crowded_product(next) else return next
-    found =
-      @relieve(next, Set.of(gone.keys() + [at]), tried + choices[..turn], still_crowded, edit swaps)
+    found = @relieve(next, Set.of(gone.keys() + [at]), tried + choices[..turn], still_crowded)
     if found is not none { return found }
   }
 
