@@ -3,7 +3,8 @@ import ./deals { Deal }
 import ./model { all_baskets, crowded_plan, model_price, random_plan }
 import ./plan { Offer }
 import ./samples {
-  bundle, grape, juice_plan, lime, mango, march, offer, orange, pay_for, percent_off, special,
+  beer_offers, beer_plan, beer_prices, beers, bundle, grape, juice_plan, lime, mango, march, offer,
+  orange, pay_for, percent_off, special,
 }
 
 // Sets the plan's first offer against all the others.
@@ -49,36 +50,20 @@ test "a bundle that saves nothing has no advantage" {
 }
 
 test "twelve of forty beers are settled without trying every set" {
-  beers =
-    List.filled_by(40, at => orange + at).map(product => Product.of(product) else panic("fits"))
-  prices = List.filled_by(40, at => Price.of(Reais.units(300 + 7 * at)) else panic("fits"))
-  var offers: List<Offer> = [offer(1, pay_for(12, 10), beers)]
-  for at, beer in beers { offers.push(offer(10 + at, pay_for(6, 5), [beer])) }
+  prices = beer_prices(40, at => 300 + 7 * at)
+  var offers = beer_offers([pay_for(12, 10)], pay_for(6, 5), brands: 40, per_brand: 1)
   expect advantage(juice_plan(offers, prices)) is not none
 
-  offers.push(offer(2, each(pay_for(6, 5), percent_off(17)), beers))
+  offers.push(offer(100, each(pay_for(6, 5), percent_off(17)), beers(40)))
   expect advantage(juice_plan(offers, prices)) is none
 }
 
-// 12 for 10 on all beer, against an offer for each brand of four.
-fn against_brands(brands: Int, deal: Deal) -> Plan {
-  beers = List.filled_by(4 * brands, at => Product.of(orange + at) else panic("fits"))
-  prices =
-    List.filled_by(4 * brands, at => Price.of(Reais.units(300 + at * 37 % 200)) else panic("fits"))
-  var offers: List<Offer> = [offer(1, pay_for(12, 10), beers)]
-  for brand in 0..brands {
-    offers.push(offer(2 + brand, deal, beers[4 * brand..4 * brand + 4]))
-  }
-
-  juice_plan(offers, prices)
-}
-
 test "an offer for each brand is searched one brand at a time" {
-  expect advantage(against_brands(10, pay_for(3, 2))) is not none
+  expect advantage(beer_plan([pay_for(12, 10)], pay_for(3, 2), brands: 10)) is not none
 
   // Twelve beers of nine brands always have two pairs, but those of ten may have just one.
-  expect advantage(against_brands(9, pay_for(2, 1))) is none
-  expect advantage(against_brands(10, pay_for(2, 1))) is not none
+  expect advantage(beer_plan([pay_for(12, 10)], pay_for(2, 1), brands: 9)) is none
+  expect advantage(beer_plan([pay_for(12, 10)], pay_for(2, 1), brands: 10)) is not none
 }
 
 test "the search agrees with trying every basket" (seed: u64) {
@@ -164,7 +149,7 @@ test "a set costs the same by families as it does all at once" (seed: u64) {
 }
 
 test "a set is priced at once, though its brands' dear and cheap beers are far apart" {
-  plan = against_brands(24, pay_for(3, 2))
+  plan = beer_plan([pay_for(12, 10)], pay_for(3, 2), brands: 24)
   lines = plan.shelf.keys().map(beer => plan.line(beer, 1))
   free = lines.chunks(4).map(brand => brand.map(line => line.shelf.units).sorted()[1])
   expect rivals_total(

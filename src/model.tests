@@ -106,8 +106,8 @@ pub fn random_decisions(plan: Plan, seed: u64) -> Set<(OfferId, OfferId)> {
 // `lost` has each offer that gave way, its winner and a product that it lost.
 pub data Rounds { left: List<Offer>, lost: List<(OfferId, OfferId, Product)> }
 
-// Giving way, in the ticket's words. Each round's conflicts are found by the program, from a plan
-// that has only what's left, and settle.tests judges those.
+// The rounds of giving way, as NOTES.md describes them. Each round's conflicts are found by the
+// program, from a plan that has only what's left, and settle.tests judges those.
 pub fn model_rounds(plan: Plan, day: time.Date, decided: Set<(OfferId, OfferId)>) -> Rounds {
   var left = copy plan.offers, lost = List<(OfferId, OfferId, Product)>()
   loop {

@@ -1,8 +1,6 @@
 import ./checkout { Checkout }
 import ./model { all_baskets, crowded_plan, largest_crowded_set, random_decisions, random_plan }
-import ./deals { Product }
-import ./plan { Offer }
-import ./samples { juice_plan, march, offer, orange, pay_for, percent_off }
+import ./samples { beer_offers, beers, juice_plan, march, offer, orange, pay_for, percent_off }
 
 // A group as its file has it: its own record, and then its products'.
 type Written { head: Text, items: List<Text> }
@@ -65,9 +63,8 @@ test "a limit changes no price or report, and only holds a store for a long mix-
 
 // 24 for 20 on 24 beers that each have 2 for 1, and a new discount on bread each day.
 fn beer_and_bread(days: Int) -> Plan {
-  beers = List.filled_by(24, at => Product.of(orange + at) else panic("fits"))
-  var offers = beers.map(beer => offer(beer, pay_for(2, 1), [beer], 1, days))
-  offers.push(offer(1, pay_for(24, 20), beers, 1, days))
+  var offers = beer_offers([], pay_for(2, 1), brands: 24, per_brand: 1, last: days)
+  offers.push(offer(100, pay_for(24, 20), beers(24), 1, days))
   for day in 1..=days {
     offers.push(offer(100 + day, percent_off(10), [orange + 24], day, day))
   }

@@ -7,8 +7,8 @@ import ./model {
 import ./outcome
 import ./plan { Offer }
 import ./samples {
-  basket, bundle, grape, juice_plan, lime, mango, march, offer, orange, pay_for, percent_off,
-  special,
+  basket, beer_offers, beer_prices, bundle, grape, juice_plan, lime, mango, march, offer, orange,
+  pay_for, percent_off, special,
 }
 import ./test_baskets { TestBasket }
 
@@ -99,17 +99,9 @@ test "a checkout that's a centavo out on a generated basket holds the store" {
 
 // Two offers on all beer and one on each of ten brands, which are too tangled to judge on March 3.
 fn tangled_plan() -> Plan {
-  beers = List.filled_by(20, at => Product.of(orange + at) else panic("fits"))
-  prices = List.filled_by(20, at => Price.of(Reais.units(349 + 10 * at)) else panic("fits"))
-  var offers: List<Offer> = [
-    offer(1, pay_for(12, 10), beers, 3, 3),
-    offer(2, bundle(5, 16.00), beers, 3, 3),
-  ]
-  for brand in 0..10 {
-    offers.push(offer(3 + brand, pay_for(3, 2), beers[2 * brand..2 * brand + 2], 3, 3))
-  }
-
-  juice_plan(offers, prices)
+  on_all = [pay_for(12, 10), bundle(5, 16.00)]
+  offers = beer_offers(on_all, pay_for(3, 2), brands: 10, per_brand: 2, first: 3, last: 3)
+  juice_plan(offers, beer_prices(20, at => 349 + 10 * at))
 }
 
 test "a store that's tangled in a later round has its plain conflicts as planned, and no withdrawals" {

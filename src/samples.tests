@@ -2,7 +2,7 @@
 
 import time
 import ./checkout { Basket, Group }
-import ./deals { Count, Deal, Mix, OfferId, Percent, Price, Product, SetSize }
+import ./deals { Count, Deal, Mix, OfferId, Percent, Price, Product, Reais, SetSize }
 import ./plan { Offer, Plan }
 import ./schedule { Dated, Period }
 
@@ -55,4 +55,41 @@ pub fn juice_plan(take offers: List<Offer>, prices: [Price] = [6.00, 8.00, 7.00,
 
 pub fn basket(plan: Plan, items: [(Count, Product)], day: Int = 1) -> Basket {
   Basket { day: march(day), lines: items.map(((count, product)) => plan.line(product, count)) }
+}
+
+// The beers take the barcodes from orange's on, so `juice_plan` can price them.
+pub fn beers(count: Int) -> List<Product> {
+  List.filled_by(count, at => Product.of(orange + at) else panic("fits"))
+}
+
+// An offer on all beer for each of `on_all`, and then one on each brand. They're numbered from 1.
+pub fn beer_offers(
+  on_all: [Deal],
+  on_each_brand: Deal,
+  brands: Int,
+  per_brand: Int = 4,
+  first: Int = 1,
+  last: Int = 7,
+) -> List<Offer> {
+  products = beers(brands * per_brand)
+  var offers = List<Offer>()
+  for deal in on_all {
+    offers.push(offer(offers.size + 1, deal, products, first, last))
+  }
+
+  for brand in products.chunks(per_brand) {
+    offers.push(offer(offers.size + 1, on_each_brand, brand, first, last))
+  }
+
+  offers
+}
+
+pub fn beer_prices(count: Int, centavos: fn(Int) -> Int) -> List<Price> {
+  List.filled_by(count, at => Price.of(Reais.units(centavos(at))) else panic("fits"))
+}
+
+// Those offers on brands of four, with prices from R$ 3,00 to 4,99 that are in no order.
+pub fn beer_plan(on_all: [Deal], on_each_brand: Deal, brands: Int) -> Plan {
+  prices = beer_prices(4 * brands, at => 300 + at * 37 % 200)
+  juice_plan(beer_offers(on_all, on_each_brand, brands), prices)
 }

@@ -1,12 +1,12 @@
 import random
-import ./deals { Price, SetSize }
+import ./deals { Deal, Price, SetSize }
 import ./model {
   all_baskets, crowded_plan, largest_crowded_set, largest_set, model_price, random_plan,
 }
 import ./plan { Offer }
 import ./samples {
-  basket, bundle, grape, juice_plan, lime, mango, march, offer, orange, pay_for, percent_off,
-  special,
+  basket, beer_offers, beer_plan, beer_prices, beers, bundle, grape, juice_plan, lime, mango, march,
+  offer, orange, pay_for, percent_off, special,
 }
 
 fn settled(offers: [Offer]) -> Day { day(juice_plan(copy offers), march(1)) }
@@ -83,15 +83,8 @@ test "of two equal offers, the one that would clash is dropped" {
 
 // Twelve beers of nine brands always have two pairs, so the brands' offers beat both of the others.
 test "two large offers that are both beaten are dropped, whichever comes first" {
-  beers = List.filled_by(36, at => Product.of(orange + at) else panic("fits"))
-  prices = List.filled_by(36, at => Price.of(Reais.units(300 + at * 37 % 200)) else panic("fits"))
-  large: List<Offer> = [offer(1, pay_for(12, 10), beers), offer(2, pay_for(12, 11), beers)]
-  var offers = each(large, large.reversed())
-  for brand in 0..9 {
-    offers.push(offer(3 + brand, pay_for(2, 1), beers[4 * brand..4 * brand + 4]))
-  }
-
-  result = day(juice_plan(offers, prices), march(1))
+  large: List<Deal> = [pay_for(12, 10), pay_for(12, 11)]
+  result = day(beer_plan(each(large, large.reversed()), pay_for(2, 1), brands: 9), march(1))
   expect result.dropped.map(dropped => dropped.offer) == [0, 1] and result.clashes == []
 }
 
@@ -99,22 +92,15 @@ test "two large offers that are both beaten are dropped, whichever comes first" 
 // small offer. A large set can leave only so many units of each brand outside the small sets, so an
 // offer that gives no more units away than the rest would earn is always beaten.
 test "a fair plan is settled, however its beaten large offers overlap" (seed: u64) {
-  var rng = random.new(seed), prices = List<Price>(), beers = List<Product>()
+  var rng = random.new(seed)
   (brands, small) = if rng.below(2) == 0 { (6 + rng.below(4), 2) } else { (4, 3) }
-  for at in 0..4 * brands {
-    beers.push(orange + at)
-    prices.push(Reais.units(300 + rng.below(200)))
-  }
-
-  var offers = List<Offer>()
-  for brand in 0..brands {
-    offers.push(offer(1 + brand, pay_for(small, small - 1), beers[4 * brand..4 * brand + 4]))
-  }
-
+  prices = beer_prices(4 * brands, _ => 300 + rng.below(200))
+  var offers = beer_offers([], pay_for(small, small - 1), brands)
   for id in brands + 1..=brands + 2 + rng.below(3) {
     size: SetSize = [12, 12, 15][rng.below(3)]
     free = 1 + rng.below((size - brands * (small - 1)).ceil_div(small))
-    offers.push(offer(id, pay_for(size, size - free), beers.filter(_ => rng.below(4) > 0)))
+    most_beers = beers(4 * brands).filter(_ => rng.below(4) > 0)
+    offers.push(offer(id, pay_for(size, size - free), most_beers))
   }
 
   rng.shuffle(edit offers)
