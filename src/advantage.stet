@@ -5,7 +5,6 @@
 
 part proofs/advantage
 
-import ./advertised
 import ./candidates {
   Candidate, are_accurate, are_from, every_set_has_a_cutoff, has_cutoffs, is_replaced, is_set_of,
   is_within, shortlists_are_enough,
@@ -19,6 +18,7 @@ import ./proofs/buying {
 }
 import ./proofs/cutoffs { allowance_of, weight_of }
 import ./receipts { can_buy, is_stocked, set_price }
+import ./set_pricing { counted_total, is_cheaper, is_smaller }
 import ./ways { Unit, is_lowest, units_like, units_of }
 
 // Returns a set that's cheaper with the offer than with any use of its rivals, or none if there's
@@ -73,15 +73,6 @@ pub fn find(plan: Plan, at: OfferIndex, mix: Mix, is_rival: fn(OfferIndex) -> Bo
   }
 }
 
-// Whether an offer is a discount, or has a smaller set than this.
-fn is_smaller(plan: Plan, at: OfferIndex, than: Mix) -> Bool {
-  match plan.offers.get(at)?.deal {
-    some(:mix(mix)) => mix.size < than.size
-    some(:discount(_)) => true
-    none => false
-  }
-}
-
 // The rivals can sell any one set of the offer's products for no more than the offer would.
 pub spec fn matches_every_set(
   plan: Plan,
@@ -96,77 +87,6 @@ pub spec fn matches_every_set(
       can_buy(plan, is_rival, set, set_price(mix, set))
     }
   }
-}
-
-// Whether these lines, which make up one set, cost less with the offer than with its rivals.
-pub fn is_cheaper(
-  plan: Plan,
-  at: OfferIndex,
-  mix: Mix,
-  lines: [Line],
-  is_rival: fn(OfferIndex) -> Bool,
-) -> Bool {
-  own_total(mix, lines) < rivals_total(plan, at, mix, lines, is_rival)
-}
-
-// What a deal charges for lines that make up one of its sets.
-pub fn own_total(mix: Mix, lines: [Line]) -> Reais {
-  var total: Reais = 0.00, place = 0
-  for line in lines.sorted_by(line => -line.shelf.units) {
-    for _ in 0..line.count {
-      total += mix.share(place, line.shelf)
-      place += 1
-    }
-  }
-
-  total
-}
-
-// The lowest total that the rivals allow for those lines. The pricer's time multiplies with each
-// mix-and-match in a basket, and a large set may reach dozens, so it gets one family at a time.
-pub fn rivals_total(
-  plan: Plan,
-  at: OfferIndex,
-  mix: Mix,
-  lines: [Line],
-  is_rival: fn(OfferIndex) -> Bool,
-) -> Reais {
-  if lines.size <= 2 { return lowest_total(plan, at, lines, is_rival) }
-
-  products = lines.map(line => candidates.candidate_for(plan, line.product, mix, other => {
-    is_smaller(plan, other, mix) and is_rival(other)
-  }))
-
-  var lowest: Reais = 0.00
-  for family in candidates.families(products) {
-    own = lines.filter(line => family.any(member => member.product == line.product))
-    lowest += lowest_total(plan, at, own, other => is_smaller(plan, other, mix) and is_rival(other))
-  }
-
-  // A rival with as large a set takes all of the units or none, so it needn't join the families.
-  for other in plan.offers_of(lines[0].product) {
-    :mix(rival) = plan.offers[other].deal else continue
-    has_all = lines.all(line => plan.offers[other].products.has(line.product))
-    if rival.size == mix.size and has_all and is_rival(other) {
-      lowest = min(lowest, own_total(rival, lines))
-    }
-  }
-
-  lowest
-}
-
-// Prices a basket, as part of the work of judging an offer.
-fn lowest_total(
-  plan: Plan,
-  judged: OfferIndex,
-  lines: [Line],
-  may_use: fn(OfferIndex) -> Bool,
-) -> Reais {
-  claim if succeeds { is_lowest(plan, units_of(lines), may_use, result) }
-
-  priced = advertised.priced(plan, lines, may_use)
-  Effort.spend(judged, priced.steps)
-  priced.total
 }
 
 // Tries just the sets that are all of one product.
@@ -219,7 +139,7 @@ fn mixed_set(
       }
 
       shortlists = families.map(family => candidates.shortlist(family, cutoff))
-      Effort.spend(at, products.size / 16)
+      Effort.spend(at, effort.steps_to_shortlist(products.size))
       round = Round { plan, offer: at, mix, cutoff, variety }
       set = round.best_set(shortlists, is_rival)
       if set.score + allowance(mix, cutoff) > 0.00 { return set.lines }
@@ -281,7 +201,7 @@ fn Round.best_set(self, shortlists: [List<Product>], is_rival: fn(OfferIndex) ->
     }
 
     picks = @best_picks(shortlist, fewest_units, is_rival)
-    Effort.spend(@offer, best.size * picks.size / 2)
+    Effort.spend(@offer, effort.steps_to_join(best.size * picks.size))
     next = joined(best, picks, @mix.size)
     proof if @is_complete(shortlists) {
       one_more_family(
@@ -476,7 +396,7 @@ fn Round.try_pick(self, lines: [Line], is_rival: fn(OfferIndex) -> Bool, edit be
 
   if lines.size >= 3 { Effort.count_tangled_pick(@offer) }
 
-  lowest = lowest_total(@plan, @offer, lines, is_rival)
+  lowest = counted_total(@plan, @offer, lines, is_rival)
   score = lowest - weight(lines, @cutoff)
   if best is none or (best is some(kept) and kept.score < score) {
     best = Pick { lines: copy lines, score }

@@ -1,6 +1,5 @@
 import random
-import ./deals { Deal }
-import ./model { all_baskets, crowded_plan, model_price, random_plan }
+import ./model { all_baskets, close_contest, model_price, random_plan }
 import ./plan { Offer }
 import ./samples {
   beer_offers, beer_plan, beer_prices, beers, bundle, grape, juice_plan, lime, mango, march, offer,
@@ -83,37 +82,6 @@ test "the search agrees with trying every basket" (seed: u64) {
   }
 }
 
-fn centavos(edit rng: random.Rng, low: Int, high: Int) -> Price {
-  Price.of(Reais.units(low + rng.below(high - low))) else panic("fits")
-}
-
-fn close_mix(edit rng: random.Rng, size: Int) -> Deal {
-  if rng.below(3) == 0 {
-    return bundle(size, centavos(edit rng, 150 * size, 450 * size))
-  }
-
-  pay_for(size, max(1, size - 1 - rng.below(2)))
-}
-
-// The first offer is on five products of similar price, and has many rivals that come close to it.
-fn close_contest(edit rng: random.Rng) -> Plan {
-  flavors: List<Product> = [11, 12, 13, 14, 15]
-  size = 2 + rng.below(4)
-  var offers: List<Offer> = [offer(1, close_mix(edit rng, size), flavors)]
-  for id in 2..4 + rng.below(5) {
-    rival_size = 2 + rng.below(3)
-    deal = match rng.below(4) {
-      0 => percent_off(10 + rng.below(50))
-      1 => special(centavos(edit rng, 200, 500))
-      else => close_mix(edit rng, rival_size)
-    }
-
-    offers.push(offer(id, deal, flavors.filter(_ => rng.below(2) == 0)))
-  }
-
-  juice_plan(offers, flavors.map(_ => centavos(edit rng, 300, 700)))
-}
-
 // Few of the model's plans get as far as the shortlists, and these often do.
 test "the shortlists never hide a set that has an advantage" {
   set_time_limit(120s)
@@ -133,30 +101,4 @@ test "the shortlists never hide a set that has an advantage" {
   }
 
   expect mixed_only > 500
-}
-
-test "a set costs the same by families as it does all at once" (seed: u64) {
-  var rng = random.new(seed)
-  plan = each(close_contest(edit rng), crowded_plan(seed))
-  for size in 3..=5 {
-    mix = Mix { size, charge: :pay_for(1) }
-    for basket in all_baskets(plan, march(1), most_units: size) {
-      if basket.lines.sum(line => Int(line.count)) < size { continue }
-      expect rivals_total(plan, 1, mix, basket.lines, other => other != 1)
-        == advertised.lowest_total(plan, basket.lines, other => other != 1)
-    }
-  }
-}
-
-test "a set is priced at once, though its brands' dear and cheap beers are far apart" {
-  plan = beer_plan([pay_for(12, 10)], pay_for(3, 2), brands: 24)
-  lines = plan.shelf.keys().map(beer => plan.line(beer, 1))
-  free = lines.chunks(4).map(brand => brand.map(line => line.shelf.units).sorted()[1])
-  expect rivals_total(
-    plan,
-    0,
-    Mix { size: 96, charge: :pay_for(80) },
-    lines,
-    other => other != 0,
-  ).units == lines.sum(line => line.shelf.units) - free.sum()
 }

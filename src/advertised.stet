@@ -6,6 +6,7 @@ part proofs/advertised
 import time
 import ./checkout { Basket, Line }
 import ./deals { Price, Product, Reais }
+import ./effort
 import ./plan { OfferIndex, Plan }
 import ./proofs/in_order {
   cost_in_order, count_up, in_order_is_no_dearer, is_in, units_in, whole_sets_leave_none_over,
@@ -85,7 +86,8 @@ pub fn priced(plan: Plan, lines: [Line], may_use: fn(OfferIndex) -> Bool) -> Pri
   units = units_of(lines)
   mixes = mixes_for(plan, lines, may_use)
   if mixes.size == 1 and mixes[0].mix.size <= largest_listed_set {
-    return Priced { total: with_one_mix(plan, units, mixes, may_use), steps: 2 * units.size }
+    total = with_one_mix(plan, units, mixes, may_use)
+    return Priced { total, steps: effort.steps_to_price_by_list(units.size) }
   }
 
   none_filled: Filled = List.filled(mixes.size, 0)

@@ -6,6 +6,7 @@ import ./advertised { price_alone }
 import ./checkout { Line }
 import ./deals { Mix, Product, Reais }
 import ./plan { OfferIndex, Plan }
+import ./set_pricing { is_cheaper, own_total, rivals_total }
 import ./settle { Day }
 
 // A basket that a customer would be overcharged for without this offer.
@@ -50,14 +51,8 @@ fn sample(
   // The basket is one set, and is cheaper with the offer than in any other way.
   Sample {
     offer,
-    advertised: advantage.own_total(mix, lines),
-    without_offer: advantage.rivals_total(
-      plan,
-      offer,
-      mix,
-      lines,
-      at => at != offer and kept.has(at),
-    ),
+    advertised: own_total(mix, lines),
+    without_offer: rivals_total(plan, offer, mix, lines, at => at != offer and kept.has(at)),
     lines,
   }
 }
@@ -96,7 +91,7 @@ fn telling_set(
     if other == shared { continue }
     units_tried += mix.size
     lines: List<Line> = [plan.line(other, mix.size - 1), plan.line(shared, 1)]
-    if advantage.is_cheaper(plan, offer, mix, lines, is_rival) { return lines }
+    if is_cheaper(plan, offer, mix, lines, is_rival) { return lines }
   }
 
   if searched.get(offer) is some(lines) { return lines }

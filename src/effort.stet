@@ -17,6 +17,20 @@ const most_tangled_picks = 100_000
 // exponentially where many of them overlap, and this many swaps take some seconds.
 const most_swaps = 5_000
 
+// Other work is counted in steps by the three estimates below. Changing one moves the point at
+// which a store is held, as changing `most_steps` does.
+
+// Shortlisting a product only compares a few numbers, where a step hashes and stores a list.
+pub fn steps_to_shortlist(products: Int) -> Int { products / 16 }
+
+// Joining a pair of picks copies their lines but prices nothing, and a pair that has too many units
+// is skipped.
+pub fn steps_to_join(pairs: Int) -> Int { pairs / 2 }
+
+// The pricer's full table takes a step for each unit and one for each entry, so at least two a
+// unit. Its list is quicker than that table, so it counts as that least.
+pub fn steps_to_price_by_list(units: Int) -> Int { 2 * units }
+
 // `offer` was being judged when a limit was reached.
 pub data TooTangled { offer: OfferIndex }
 

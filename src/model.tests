@@ -87,6 +87,37 @@ pub fn crowded_plan(seed: u64, days: Int = 1) -> Plan {
   juice_plan(offers, prices)
 }
 
+fn centavos(edit rng: random.Rng, low: Int, high: Int) -> Price {
+  Price.of(Reais.units(low + rng.below(high - low))) else panic("fits")
+}
+
+fn close_mix(edit rng: random.Rng, size: Int) -> Deal {
+  if rng.below(3) == 0 {
+    return bundle(size, centavos(edit rng, 150 * size, 450 * size))
+  }
+
+  pay_for(size, max(1, size - 1 - rng.below(2)))
+}
+
+// The first offer is on five products of similar price, and has many rivals that come close to it.
+pub fn close_contest(edit rng: random.Rng) -> Plan {
+  flavors: List<Product> = [11, 12, 13, 14, 15]
+  size = 2 + rng.below(4)
+  var offers: List<Offer> = [offer(1, close_mix(edit rng, size), flavors)]
+  for id in 2..4 + rng.below(5) {
+    rival_size = 2 + rng.below(3)
+    deal = match rng.below(4) {
+      0 => percent_off(10 + rng.below(50))
+      1 => special(centavos(edit rng, 200, 500))
+      else => close_mix(edit rng, rival_size)
+    }
+
+    offers.push(offer(id, deal, flavors.filter(_ => rng.below(2) == 0)))
+  }
+
+  juice_plan(offers, flavors.map(_ => centavos(edit rng, 300, 700)))
+}
+
 // Each has the offer that gives way, and then the winner. The offers are ranked at random, so that
 // there's no circle, and about half of the plans have every pair decided.
 pub fn random_decisions(plan: Plan, seed: u64) -> Set<(OfferId, OfferId)> {
