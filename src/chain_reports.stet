@@ -5,8 +5,9 @@ import ./decisions { Decision, Pair, pair }
 import ./input { Listing }
 import ./outcome { Outcome }
 import ./plan { Plan }
-import ./reports { Names, Row, csv_text, name_of, offer_label }
+import ./reports { Names, Row, name_of, offer_label }
 import ./schedule { Dated, Period }
+import ./sheet { csv_text }
 import ./withdrawals { Part, Withdrawal }
 
 // What one store adds to these reports. It has offers' numbers, since their positions differ from
@@ -103,9 +104,7 @@ fn stores_text(stores: [Store]) -> Text { stores.map(store => "{store}").join(" 
 
 type OfferNames { by_id: Map<OfferId, Text> }
 
-fn names_in(listings: [Listing]) -> OfferNames {
-  OfferNames { by_id: Map.of(listings, listing => (listing.offer.id, listing.offer.name)) }
-}
+fn names_in(listings: [Listing]) -> OfferNames { OfferNames { by_id: input.offer_names(listings) } }
 
 fn OfferNames.of(self, id: OfferId) -> Text {
   @by_id.get(id) else panic("only listed offers are decided or planned")

@@ -7,7 +7,6 @@ import ./deals { OfferId, Price, Product, Store }
 import ./decisions { Decision, Pair, find_circle, pair }
 import ./notation
 import ./plan { Offer, Plan, is_local }
-import ./reports
 import ./sheet { Mistake, Row }
 import ./test_baskets { TestBasket }
 
@@ -83,6 +82,10 @@ fn stores_in(row: Row, known: Prices) -> Set<Store> {
 
 fn day_in(row: Row, column: Str) -> time.Date { row.value(column, a_date, notation.date) }
 
+pub fn offer_names(listings: [Listing]) -> Map<OfferId, Text> {
+  Map.of(listings, listing => (listing.offer.id, listing.offer.name))
+}
+
 pub fn baskets(text: Str, known: Prices) -> Map<Store, List<TestBasket>> {
   var by_store = Map<Store, List<TestBasket>>()
   sheet.each_row(text, ["store", "date", "items", "advertised"], row => {
@@ -104,7 +107,7 @@ pub fn baskets(text: Str, known: Prices) -> Map<Store, List<TestBasket>> {
 }
 
 pub fn decision_rows(text: Str, listings: [Listing]) -> List<Decision> {
-  names = Map.of(listings, listing => (listing.offer.id, listing.offer.name))
+  names = offer_names(listings)
   var rows = List<Decision>(), pairs = Set<Pair>()
   sheet.each_row(
     text,
@@ -142,7 +145,7 @@ fn known_offer_in(row: Row, column: Str, names: Map<OfferId, Text>) -> OfferId {
 // csv.unescape_formula won't do here, since it also removes marks that are part of another name.
 fn is_name(cell: Str, name: Str) -> Bool {
   given = with_ordinary_spaces(cell)
-  given == with_ordinary_spaces(name) or given == with_ordinary_spaces(reports.as_written(name))
+  given == with_ordinary_spaces(name) or given == with_ordinary_spaces(sheet.as_written(name))
 }
 
 fn loser_in(row: Row, first: OfferId, second: OfferId) -> OfferId? {

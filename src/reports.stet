@@ -1,6 +1,5 @@
 // Words a store's outcome for head office, as a summary line and as rows for three spreadsheets.
 
-import csv
 import ./checkout { Line }
 import ./conflicts { Conflict }
 import ./deals { OfferId, Product }
@@ -10,6 +9,7 @@ import ./plan { OfferIndex, Plan }
 import ./release { Mismatch }
 import ./schedule { Dated, Period }
 import ./settle { Dropped }
+import ./sheet { csv_text }
 
 pub table Report | columns: Str {
   conflicts      | "store from to offer conflicts_with shared items contents advertised without_offer"
@@ -72,18 +72,6 @@ pub fn summary(plan: Plan, verdict: Verdict) -> Text {
 
 fn conflict_count(found: [Dated<Conflict>]) -> Text {
   "{found.size.with_noun("conflict", "conflicts")}, see conflicts.csv"
-}
-
-pub fn csv_text(rows: [Row]) -> Text {
-  var writer = csv.Writer.for_people(';')
-  for row in rows { writer.write_row(row) }
-  writer.take_text()
-}
-
-// A cell as a report has it, with a ' before anything that a spreadsheet would run as a formula.
-pub fn as_written(cell: Str) -> Text {
-  rows = csv.rows(csv_text([["1", copy cell]]), ';') catch _ { panic("a report is valid CSV") }
-  rows[0][1]
 }
 
 // A conflict has a row for each of its offers, with the basket that needs that offer.

@@ -1,3 +1,4 @@
+import csv
 import ./checkout { Basket, Checkout }
 import ./deals { OfferId, Price, Reais }
 import ./effort { TooTangled }

@@ -1,4 +1,5 @@
-// Reads the rows of a spreadsheet that was saved as CSV, and says where a mistake is.
+// Reads the rows of a spreadsheet that was saved as CSV, and says where a mistake is. It also
+// writes them, since a report may be read back as a table.
 
 import csv
 import ./characters { hint, is_printable_ascii, with_ordinary_spaces }
@@ -108,4 +109,20 @@ pub fn Row.values<T: Owned>(self, column: Str, expected: Str, parse: fn(Str) -> 
 
 fn Row.parsed<T: Owned>(self, column: Str, text: Str, expected: Str, parse: fn(Str) -> T?) -> T {
   parse(text) else fail @mistake("{column}: expected {expected}, but got \"{text}\"{hint(text)}")
+}
+
+pub fn csv_text(rows: [List<Text>]) -> Text {
+  var writer = csv.Writer.for_people(';')
+  for row in rows { writer.write_row(row) }
+  writer.take_text()
+}
+
+// A cell as `csv_text` writes it, with a ' before anything that a spreadsheet would run as a
+// formula.
+pub fn as_written(cell: Str) -> Text {
+  rows = csv.rows(csv_text([["1", copy cell]]), ';') catch _ {
+    panic("what's written is valid CSV")
+  }
+
+  rows[0][1]
 }
