@@ -7,7 +7,6 @@ import cores
 import file_trees
 import io
 import system
-import ./chain_reports { Findings }
 import ./characters { hint, with_ordinary_spaces }
 import ./checkout { Basket, Checkout, Line }
 import ./cutting { MaxProducts }
@@ -17,7 +16,7 @@ import ./input { Listing, Prices }
 import ./notation
 import ./outcome
 import ./release { Release }
-import ./reports { Report }
+import ./reports { Findings, Report }
 import ./schedule
 import ./sheet { Mistake }
 import ./test_baskets { TestBasket }
@@ -66,20 +65,14 @@ RingUp is cli.Cli {
 
 type Failure = bad_input(Text) | write_failed(Text)
 
-// All that's kept of a store once it's done. `rows` has the text for each of Report.all.
-type Finished {
-  store: Store,
-  release: Release?,
-  summary: Text,
-  rows: List<Text>,
-  findings: Findings,
-}
+// All that's kept of a store once it's done.
+type Finished { store: Store, release: Release?, summary: Text, findings: Findings }
 
 // Returns whether every store's file was released.
 fn write(options: Write) -> Bool {
   // Nothing is saved unless there's a price and an offer. An empty export would otherwise pass as a
   // success, or end every store's promotions.
-  claim before save(_, _, _, _) {
+  claim before save(_, _, _) {
     (any input.prices(_) returned known { not known.shelves.is_empty() })
       and (any input.offers(_, _) returned listed { not listed.is_empty() })
   }
@@ -104,10 +97,17 @@ fn write(options: Write) -> Bool {
     finish(store, prices, listings, given, decided, options.max_products)
   })
 
-  findings = stores.map(done => done.findings)
-  to_decide = chain_reports.decisions_text(pairs, findings, listings)
-  withdrawn = chain_reports.withdrawn_text(findings, listings, prices.names)
-  save(options.out.path(), stores, to_decide, withdrawn) catch e {
+  var findings = List<read Findings>()
+  for done in stores { findings.push(done.findings) }
+  offer_names = input.offer_names(listings)
+  reported = reports.Run {
+    stores: findings,
+    given: pairs,
+    product_names: prices.names,
+    offer_names,
+  }
+
+  save(options.out.path(), stores, reported) catch e {
     fail Failure.write_failed("can't create {options.out}: {e}")
   }
 
@@ -135,7 +135,7 @@ fn finish(
         and limit == max_products
         and schedule.keeps_prices(judged, withdrawn, groups)
         and schedule.are_called_for(judged, decided, withdrawn)
-        and chain_reports.are_corrections(result.findings.corrections, judged, withdrawn)
+        and reports.are_corrections(result.findings.corrections, judged, withdrawn)
     }
   }
 
@@ -145,14 +145,13 @@ fn finish(
     store,
     release: if ended.verdict is :released(approved, _) { approved } else { none },
     summary: reports.summary(plan, ended.verdict),
-    rows: Report.all.map(report => report.rows(plan, prices.names, ended)),
-    findings: chain_reports.findings(plan, ended),
+    findings: reports.findings(plan, prices.names, ended),
   }
 }
 
 // The folder appears whole or not at all. It has to be new, so that a store that's held now can't
 // be left with a file from an earlier run.
-fn save(out: Path, stores: [Finished], to_decide: Str, withdrawn: Str) {
+fn save(out: Path, stores: [Finished], reported: reports.Run) {
   options = system.TreeOptions { max_total_bytes: Size.largest(), mode: 0o666 }
   file_trees.save_tree_with(out, options, (edit folder) => {
     for done in stores {
@@ -161,14 +160,8 @@ fn save(out: Path, stores: [Finished], to_decide: Str, withdrawn: Str) {
     }
 
     for report in Report.all {
-      folder.add_file("{report.name}.csv", fill: add => {
-        add(reports.header(report.columns))
-        for done in stores { add(done.rows[Int(report)]) }
-      })
+      folder.add_file("{report.name}.csv", fill: add => report.write(reported, text => add(text)))
     }
-
-    folder.add_file("decisions.csv", fill: add => add(to_decide))
-    folder.add_file("withdrawn.csv", fill: add => add(withdrawn))
   })
 }
 

@@ -5,7 +5,7 @@ import ./cutting { MaxProducts }
 import ./decisions { Decided }
 import ./effort { Effort, Quota, TooTangled }
 import ./plan { Plan }
-import ./release { Refusal, Release }
+import ./release { Mismatch, Refusal, Release }
 import ./schedule { Dated }
 import ./settle { Dropped }
 import ./test_baskets { TestBasket }
@@ -23,6 +23,10 @@ pub fn Verdict.conflicts(self) -> [Dated<Conflict>] {
     :in_conflict(found) | :too_tangled(_, found) => found
     :released(..) | :refused(_) => []
   }
+}
+
+pub fn Verdict.mismatches(self) -> [Mismatch] {
+  if self is :refused(:mispriced(found)) { found } else { [] }
 }
 
 pub data Outcome {

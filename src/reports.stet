@@ -1,8 +1,9 @@
-// Words a store's outcome for head office, as a summary line and as rows for three spreadsheets.
+// The reports that a run saves for head office, and the line that it prints for each store.
 
 import ./checkout { Line }
 import ./conflicts { Conflict }
-import ./deals { OfferId, Product }
+import ./deals { OfferId, Product, Store }
+import ./decisions { Decision, Pair, pair }
 import ./notation { amount_text, items_text }
 import ./outcome { Outcome, Verdict }
 import ./plan { OfferIndex, Plan }
@@ -10,69 +11,92 @@ import ./release { Mismatch }
 import ./schedule { Dated, Period }
 import ./settle { Dropped }
 import ./sheet { csv_text }
+import ./withdrawals { Part, Withdrawal }
 
+// Each is saved under its name, as conflicts.csv is.
 pub table Report | columns: Str {
   conflicts      | "store from to offer conflicts_with shared items contents advertised without_offer"
   dropped        | "store from to offer reason"
   mismatches     | "store date items contents advertised charged"
+  decisions      | "first first_name second second_name held gives_way"
+  withdrawn      | "offer gives_way_to stores from to products"
+}
+
+// Passes on a piece at a time, since a chain's conflicts can be too large to copy.
+pub fn Report.write<E>(self, run: Run, add: fn(Str) fails E) {
+  // Excel needs the byte-order mark to read accents.
+  add("\u{feff}" + csv_text([@columns.words().map(word => copy word)]))
+
+  match self {
+    :conflicts => for found in run.stores { add(found.conflicts) }
+    :dropped => for found in run.stores { add(found.dropped) }
+    :mismatches => for found in run.stores { add(found.mismatches) }
+    :decisions => add(csv_text(decision_rows(run)))
+    :withdrawn => add(csv_text(withdrawn_rows(run)))
+  }
+}
+
+// All that the reports are made from. The stores have to be in ascending order.
+pub data Run {
+  stores: [read Findings],
+  given: [Decision],
+  product_names: read Names,
+  offer_names: read Map<OfferId, Text>,
 }
 
 pub type Names = Map<Product, Text>
-pub type Row = List<Text>
 
-// Excel needs the byte-order mark to read accents.
-pub fn header(columns: Str) -> Text {
-  "\u{feff}" + csv_text([columns.words().map(word => copy word)])
+// What one store adds to the reports, which is kept once its plan is gone.
+pub data Findings {
+  store: Store,
+
+  // The rows that are its own, as CSV.
+  conflicts: Text,
+  dropped: Text,
+  mismatches: Text,
+
+  // For the rows that span stores. These have offers' numbers, since their positions differ from
+  // store to store.
+  held_by: Set<Pair>,
+  corrections: List<Correction>,
 }
 
-pub fn Report.rows(self, plan: Plan, names: Names, outcome: Outcome) -> Text {
-  rows: List<Row> = match (self, outcome.verdict) {
-    (:dropped, _) => outcome.dropped.map(dropped => dropped_row(plan, dropped))
-    (:conflicts, _) => outcome.verdict.conflicts().flat_map(one => conflict_rows(plan, names, one))
-    (:mismatches, :refused(:mispriced(found))) => found.map(one => mismatch_row(plan, names, one))
-    (:mismatches, _) => []
-  }
+pub data Correction { offer: OfferId, winner: OfferId, period: Period, part: Part }
 
-  csv_text(rows)
-}
+pub fn findings(plan: Plan, names: Names, ended: Outcome) -> Findings {
+  claim result.store == plan.store and are_corrections(result.corrections, plan, ended.withdrawn)
 
-pub fn summary(plan: Plan, verdict: Verdict) -> Text {
-  match verdict {
-    :released(approved, groups) => {
-      rest = match approved.withdrawal_count {
-        0 => approved.basket_count.with_noun("test basket", "test baskets")
-        else =>
-          "{approved.withdrawal_count.with_noun("withdrawal", "withdrawals")}, see withdrawn.csv"
-      }
-
-      "released, with {groups.with_noun("group", "groups")} and {rest}"
-    }
-    :in_conflict(found) => "HELD for {conflict_count(found)}"
-    :refused(:mispriced(found)) => {
-      "HELD for {found.size.with_noun("mispriced basket", "mispriced baskets")}, see mismatches.csv"
-    }
-    :refused(:too_long(ids)) => {
-      long = plan.offers
-        .filter(offer => ids.has(offer.id))
-        .map(offer => "{offer_label(offer.id, offer.name)} has {offer.products.size} products")
-      count = long.size.with_noun("mix-and-match offer", "mix-and-match offers")
-      "HELD for {count} that can't be cut to --max-products: {long.join(", ")}"
-    }
-    :too_tangled(tangled, plain) => {
-      offer = label(plan, tangled.offer)
-      held = "HELD: too many overlapping mix-and-match offers to judge offer {offer}"
-      if plain.is_empty() { held } else { "{held}, and at least {conflict_count(plain)}" }
-    }
-    :refused(:product_in_two_groups) => "HELD by a bug: a product is in two groups"
-    :refused(:not_as_offered) => "HELD by a bug: a group doesn't match its offer"
-    :refused(:unreadable(bad)) =>
-      "HELD by a bug: the checkout refuses line {bad.line}: {bad.reason}"
+  conflicts = ended.verdict.conflicts()
+  Findings {
+    store: plan.store,
+    conflicts: csv_text(conflicts.flat_map(one => conflict_rows(plan, names, one))),
+    dropped: csv_text(ended.dropped.map(one => dropped_row(plan, one))),
+    mismatches: csv_text(ended.verdict.mismatches().map(one => mismatch_row(plan, names, one))),
+    held_by: Set.of(conflicts.map(found => {
+      pair(plan.offers[found.value.first.offer].id, plan.offers[found.value.second.offer].id)
+    })),
+    corrections: ended.withdrawn.map(one => Correction {
+      offer: plan.offers[one.value.offer].id,
+      winner: plan.offers[one.value.winner].id,
+      period: one.period,
+      part: one.value.part,
+    }),
   }
 }
 
-fn conflict_count(found: [Dated<Conflict>]) -> Text {
-  "{found.size.with_noun("conflict", "conflicts")}, see conflicts.csv"
+pub spec fn are_corrections(
+  corrections: [Correction],
+  plan: Plan,
+  withdrawn: [Dated<Withdrawal>],
+) -> Bool {
+  corrections.size == withdrawn.size and every at, one in withdrawn {
+    plan.offers.get(one.value.offer)?.id == corrections[at].offer
+      and plan.offers.get(one.value.winner)?.id == corrections[at].winner
+      and (one.period, one.value.part) == (corrections[at].period, corrections[at].part)
+  }
 }
+
+type Row = List<Text>
 
 // A conflict has a row for each of its offers, with the basket that needs that offer.
 fn conflict_rows(plan: Plan, names: Names, dated: Dated<Conflict>) -> List<Row> {
@@ -121,6 +145,49 @@ fn mismatch_row(plan: Plan, names: Names, mismatch: Mismatch) -> Row {
   ]
 }
 
+// The given decisions come first, and then each other pair that holds a store.
+fn decision_rows(run: Run) -> List<Row> {
+  var held = Map<Pair, List<Store>>()
+  for found in run.stores {
+    for offers in found.held_by { held.get_or_insert(offers, []).push(found.store) }
+  }
+
+  known = Set.of(run.given.map(row => pair(row.first, row.second)))
+  open = held.keys()
+    .filter(offers => not known.has(offers))
+    .sorted()
+    .map(((first, second)) => Decision { first, second, gives_way: none })
+
+  (run.given + open).map(row => [
+    "{row.first}",
+    run.offer_name(row.first),
+    "{row.second}",
+    run.offer_name(row.second),
+    stores_text(held.get(pair(row.first, row.second)) else []),
+    if row.gives_way is some(loser) { "{loser}" } else { "" },
+  ])
+}
+
+// Stores that have the same correction share a row.
+fn withdrawn_rows(run: Run) -> List<Row> {
+  var stores_of = Map<Correction, List<Store>>()
+  for found in run.stores {
+    for one in found.corrections { stores_of.get_or_insert(one, []).push(found.store) }
+  }
+
+  var listed = stores_of.map((one, in_stores) => (one, in_stores))
+  listed.sort_by(((one, in_stores)) => (one.offer, one.winner, one.period.first, in_stores[0]))
+
+  listed.map(((one, in_stores)) => [
+    offer_label(one.offer, run.offer_name(one.offer)),
+    offer_label(one.winner, run.offer_name(one.winner)),
+    stores_text(in_stores),
+    "{one.period.first}",
+    "{one.period.last}",
+    part_text(one.part, run.product_names),
+  ])
+}
+
 fn when_and_where(plan: Plan, period: Period) -> Row {
   ["{plan.store}", "{period.first}", "{period.last}"]
 }
@@ -129,12 +196,63 @@ fn label(plan: Plan, at: OfferIndex) -> Text {
   offer_label(plan.offers[at].id, plan.offers[at].name)
 }
 
-pub fn offer_label(id: OfferId, name: Str) -> Text { "{id} ({name})" }
+fn offer_label(id: OfferId, name: Str) -> Text { "{id} ({name})" }
 
 fn contents(names: Names, lines: [Line]) -> Text {
   lines.map(line => "{line.count} {name_of(names, line.product)}").join(" + ")
 }
 
-pub fn name_of(names: Names, product: Product) -> Text {
+fn name_of(names: Names, product: Product) -> Text {
   names.get(product) else panic("every product with a price has a name")
+}
+
+fn part_text(part: Part, names: Names) -> Text {
+  match part {
+    :whole => "all"
+    :products(lost) => lost.map(product => "{product} ({name_of(names, product)})").join(", ")
+  }
+}
+
+fn stores_text(stores: [Store]) -> Text { stores.map(store => "{store}").join(" ") }
+
+fn Run.offer_name(self, id: OfferId) -> Text {
+  @offer_names.get(id) else panic("only listed offers are decided or planned")
+}
+
+pub fn summary(plan: Plan, verdict: Verdict) -> Text {
+  match verdict {
+    :released(approved, groups) => {
+      rest = match approved.withdrawal_count {
+        0 => approved.basket_count.with_noun("test basket", "test baskets")
+        else =>
+          "{approved.withdrawal_count.with_noun("withdrawal", "withdrawals")}, see withdrawn.csv"
+      }
+
+      "released, with {groups.with_noun("group", "groups")} and {rest}"
+    }
+    :in_conflict(found) => "HELD for {conflict_count(found)}"
+    :refused(:mispriced(found)) => {
+      "HELD for {found.size.with_noun("mispriced basket", "mispriced baskets")}, see mismatches.csv"
+    }
+    :refused(:too_long(ids)) => {
+      long = plan.offers
+        .filter(offer => ids.has(offer.id))
+        .map(offer => "{offer_label(offer.id, offer.name)} has {offer.products.size} products")
+      count = long.size.with_noun("mix-and-match offer", "mix-and-match offers")
+      "HELD for {count} that can't be cut to --max-products: {long.join(", ")}"
+    }
+    :too_tangled(tangled, plain) => {
+      offer = label(plan, tangled.offer)
+      held = "HELD: too many overlapping mix-and-match offers to judge offer {offer}"
+      if plain.is_empty() { held } else { "{held}, and at least {conflict_count(plain)}" }
+    }
+    :refused(:product_in_two_groups) => "HELD by a bug: a product is in two groups"
+    :refused(:not_as_offered) => "HELD by a bug: a group doesn't match its offer"
+    :refused(:unreadable(bad)) =>
+      "HELD by a bug: the checkout refuses line {bad.line}: {bad.reason}"
+  }
+}
+
+fn conflict_count(found: [Dated<Conflict>]) -> Text {
+  "{found.size.with_noun("conflict", "conflicts")}, see conflicts.csv"
 }

@@ -13,10 +13,24 @@ import ./samples {
 }
 import ./test_baskets { TestBasket }
 
+pub fn text_of(report: Report, run: Run) -> Text {
+  var text = ""
+  report.write(run, piece => text.add(piece))
+  text
+}
+
+// The cells under a report's headings, for a run of one store.
+pub fn cells_of(report: Report, plan: Plan, names: Names, result: Outcome) -> List<Row> {
+  found = findings(plan, names, result)
+  offer_names = Map.of(plan.offers, each => (each.id, each.name))
+  run = Run { stores: [found], given: [], product_names: names, offer_names }
+  csv.rows(text_of(report, run), ';')[1..].map(cells => copy cells)
+}
+
 fn rows_of(report: Report, plan: Plan, result: Outcome) -> List<Text> {
   names: Names =
     Map.of_pairs([(orange, "Laranja"), (grape, "Uva"), (mango, "Manga"), (lime, "Limão")])
-  csv.rows(report.rows(plan, names, result), ';').map(cells => cells.join(";"))
+  cells_of(report, plan, names, result).map(cells => cells.join(";"))
 }
 
 test "a conflict is reported with a basket for each offer" {
@@ -133,7 +147,7 @@ test "a store that's tangled in a later round has its plain conflicts as planned
 // The rows of a report that cover a day, without their days.
 fn rows_on(report: Report, plan: Plan, result: Outcome, day: Int) -> List<Text> {
   names: Names = Map.of(plan.shelf.keys(), product => (product, "{product}"))
-  csv.rows(report.rows(plan, names, result), ';')
+  cells_of(report, plan, names, result)
     .filter(cells => cells[1] <= "{march(day)}" <= cells[2])
     .map(cells => cells[3..].join(";"))
     .sorted()
@@ -202,9 +216,9 @@ test "a tangled store reports just its plain conflicts, on all its days, with ba
   names: Names = Map.of(shelf.keys(), product => (product, "{product}"))
   result = outcome.of(plan, [])
   expect result.verdict is :too_tangled(..)
-  expect Report.dropped.rows(plan, names, result) == ""
+  expect cells_of(:dropped, plan, names, result) == []
 
-  rows = csv.rows(Report.conflicts.rows(plan, names, result), ';')
+  rows = cells_of(:conflicts, plan, names, result)
     .map(cells => read_back(plan, cells) else panic("a row has the usual form"))
   for at, aisle in aisles {
     own = rows.filter(row => row.overlap.0 / 100 == 1 + at)

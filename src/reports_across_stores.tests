@@ -1,6 +1,11 @@
+// Tests of the two reports whose rows span stores: decisions.csv and withdrawn.csv.
+
 import csv
-import ./decisions
+import ./decisions { Decision }
+import ./input { Listing }
 import ./model { crowded_plan, model_rounds, random_decisions }
+import ./outcome
+import ./reports { Findings, Names, Report, Run, cells_of, findings, text_of }
 import ./samples { march }
 
 // Store 3 sells no grape. Store 10 comes after store 2, and offer 10 after offer 9.
@@ -16,6 +21,13 @@ const price_list = """
   3;9;Manga;7,00
   """
 
+fn report_text(report: Report, given: [Decision], stores: [Findings], listings: [Listing]) -> Text {
+  (product_names, offer_names) = (input.prices(price_list).names, input.offer_names(listings))
+  var lent = List<read Findings>()
+  for found in stores { lent.push(found) }
+  text_of(report, Run { stores: lent, given, product_names, offer_names })
+}
+
 // The rows of decisions.csv and withdrawn.csv.
 fn rows_for(offers: Str, decided: Str) -> (List<Text>, List<Text>) {
   prices = input.prices(price_list)
@@ -23,12 +35,12 @@ fn rows_for(offers: Str, decided: Str) -> (List<Text>, List<Text>) {
   given = input.decision_rows("first;second;gives_way\n{decided}", listings)
   stores = prices.shelves.keys().sorted().map(store => {
     plan = input.plan_for(store, prices, listings)
-    findings(plan, outcome.of(plan, [], decisions.decided(given)))
+    findings(plan, prices.names, outcome.of(plan, [], decisions.decided(given)))
   })
 
-  table = decisions_text(given, stores, listings)
+  table = report_text(:decisions, given, stores, listings)
   expect input.decision_rows(table, listings).first_items(given.size) == given
-  (rows_in(table), rows_in(withdrawn_text(stores, listings, prices.names)))
+  (rows_in(table), rows_in(report_text(:withdrawn, given, stores, listings)))
 }
 
 fn rows_in(text: Str) -> List<Text> { csv.rows(text, ';')[1..].map(cells => cells.join(";")) }
@@ -84,10 +96,8 @@ test "days are joined within a store before stores are, and not over a gap" {
 test "withdrawn.csv has just what the model withdraws, on just those days" (seed: u64) {
   plan = crowded_plan(seed, days: 4)
   decided = random_decisions(plan, seed)
-  listings = plan.offers.map(offer => Listing { offer, stores: Set.of([plan.store]) })
   names: Names = Map.of(plan.shelf.keys(), product => (product, "x"))
-  text = withdrawn_text([findings(plan, outcome.of(plan, [], decided))], listings, names)
-  rows = csv.rows(text, ';')[1..].map(cells => copy cells)
+  rows = cells_of(:withdrawn, plan, names, outcome.of(plan, [], decided))
   for day in 0..=5 {
     lost = model_rounds(plan, march(day), decided).lost
     expected = lost.group_by(one => (one.0, one.1)).map(((loser, winner), own) => {
@@ -137,7 +147,7 @@ test "decisions.csv can be passed back, whatever the offers are named" (
 ) {
   listings = offers_named(each(spelled(pieces), other.replace("\n", "").replace("\r", "")))
   given = [Decision { first: 2, second: 1, gives_way: each(none, 1) }]
-  expect input.decision_rows(decisions_text(given, [], listings), listings) == given
+  expect input.decision_rows(report_text(:decisions, given, [], listings), listings) == given
 }
 
 // Each short name is set against all that are one piece longer or shorter, or have one changed.
@@ -147,7 +157,7 @@ test "a row is only taken if its name is blank, the offer's, or as decisions.csv
 ) {
   pieces = drawn.first_items(4)
   listings = offers_named(spelled(pieces))
-  table = decisions_text([Decision { first: 1, second: 2, gives_way: none }], [], listings)
+  table = report_text(:decisions, [Decision { first: 1, second: 2, gives_way: none }], [], listings)
   written = csv.rows(table, ';')[1][1]
   allowed = ["", as_seen(spelled(pieces)), as_seen(written)]
 
