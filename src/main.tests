@@ -122,6 +122,24 @@ test "the baskets may be empty, and a store that no offer names still gets a fil
   })
 }
 
+test "an offer that others beat or equal is dropped, and holds nothing back" with scenarios {
+  equaled = """
+    1;Uva e limão;2 for R$ 11,00;12 14;all;01/03/2027;07/03/2027
+    2;Uva;2 for R$ 11,00;12;all;01/03/2027;07/03/2027
+    3;Limão;10% off;14;all;01/03/2027;07/03/2027
+    """
+  beaten = """
+    1;Sucos;3 for 2;11 12;all;01/03/2027;07/03/2027
+    2;Laranja;2 for 1;11;all;01/03/2027;07/03/2027
+    3;Uva;2 for 1;12;all;01/03/2027;07/03/2027
+    """
+  (offers, baskets) = each((equaled, 44), (beaten, 56))
+  with_tool(() => {
+    expect run_write(store_1, offers)
+      == CommandResult { stdout: "store 1: released, with 2 groups and {baskets} test baskets\n" }
+  })
+}
+
 test "a conflict holds its own store, and no other" with scenarios {
   with_tool(() => {
     expect run_command("write prices clashing out") == CommandResult {

@@ -62,6 +62,23 @@ test "an offer doesn't give way to one that's withdrawn itself" with scenarios {
   })
 }
 
+test "a withdrawal stands though its winner gives way later" with scenarios {
+  offers = """
+    1;Laranja;10% off;11;all;01/03/2027;07/03/2027
+    2;Sucos;3 for 2;11 12;all;01/03/2027;07/03/2027
+    3;Uva forte;20% off;12;all;01/03/2027;07/03/2027
+    4;Uva;10% off;12;all;01/03/2027;07/03/2027
+    """
+  with_tool(() => {
+    expect run_write(store_1.replace("Uva;8,00", "Uva;6,00"), offers, "1;2;1\n2;3;3\n2;4;2")
+      == CommandResult {
+        stdout: "store 1: released, with 1 group and 3 withdrawals, see withdrawn.csv\n",
+      }
+
+    expect run_price(1, "2027-03-07", "3x11 12") == CommandResult { stdout: "R$ 23,40\n" }
+  })
+}
+
 test "a circle of decisions writes nothing" with scenarios {
   with_tool(() => {
     circle = "101 gives way to 102, which gives way to 103, which gives way to 101"

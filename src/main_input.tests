@@ -6,6 +6,32 @@ import ./main {
   this_month, with_tool,
 }
 
+test "tabs and bars separate cells too" with scenarios {
+  prices = """
+    \u{feff}Price\tAisle\tName\tProduct\tStore
+    6,00\t3\tLaranja\t11\t1
+    8,00\t3\tUva\t12\t1
+    7,97\t5\tCafé\t21\t1
+    6,00\t3\tLaranja\t11\t2
+    7,97\t5\tCafé\t21\t2
+    """
+  offers = """
+    offer|name|deal|products|stores|from|to
+    101|Dois sucos|2 for R$ 13,00|11 12|all|01/03/2027|07/03/2027
+    102|Café|15% off|21|all|2027-03-01|2027-03-07
+    """
+  with_tool(() => {
+    write_file("prices", prices)
+    write_file("offers", offers)
+    expect run_command("write prices offers out") == CommandResult {
+      stdout: "store 1: released, with 2 groups and 36 test baskets\n"
+        + "store 2: released, with 1 group and 20 test baskets\n",
+    }
+
+    expect run_price(1, "2027-03-07", "2x11 2x12 2x21") == CommandResult { stdout: "R$ 38,54\n" }
+  })
+}
+
 test "bad input writes nothing" with scenarios {
   with_tool(() => {
     expect run_command("write prices x out")
