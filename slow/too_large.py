@@ -4,22 +4,22 @@
 import os
 import sys
 
-sys.dont_write_bytecode = True
 sys.path.insert(0, os.path.join(os.path.dirname(os.path.abspath(__file__)), "..", "test"))
-from one_store import write
+from harness import Offer, write_in_time
 
 BREAD = 900000
+YEAR = range(365)
 
 
 # A large set on all beer, an offer on each brand of five, and a new discount on bread for some days.
 def summary(large, small, brands, days=0):
     beers = range(1, 5 * brands + 1)
-    offers = [(large, beers, 0, 364)] + [(small, beers[at:at + 5], 0, 364) for at in range(0, len(beers), 5)]
-    offers += [("10% off", [BREAD], day, day) for day in range(days)]
-    return write({beer: 400 + beer * 137 % 400 for beer in beers} | {BREAD: 800}, offers, seconds=120)
+    offers = [Offer(large, beers, YEAR)] + [Offer(small, beers[at:at + 5], YEAR) for at in range(0, len(beers), 5)]
+    offers += [Offer("10% off", [BREAD], range(day, day + 1)) for day in range(days)]
+    return write_in_time({beer: 400 + beer * 137 % 400 for beer in beers} | {BREAD: 800}, offers, seconds=120)[0]
 
 
-# This took over a minute before there was a limit, and is still within it.
+# This is slow, but within the limit.
 assert summary("99 for 98", "2 for 1", 20).startswith("released, with 20 groups")
 
 # One search is too long in the first, and a year of short ones in the second.

@@ -2,22 +2,20 @@
 # A large set on all beer conflicts with an offer on each brand. The built program, $PROGRAM, has to
 # report that within ten seconds and 1 GB, with baskets that show it.
 import random
-import sys
 
-sys.dont_write_bytecode = True
-from one_store import pairs_to_decide, samples, total, write
+from harness import QUARTER, Offer, total, write_in_time
 
 BREAD = 900000
 
 
 # Each brand has its deal and its products. `others` are in no conflict.
 def expect_conflicts(prices, large, brands, others=()):
-    offers = [(large, list(prices), 0, 89)] + [(deal, products, 0, 89) for deal, products in brands]
-    summary = write(prices | {BREAD: 800}, offers + list(others))
+    offers = [Offer(large, list(prices), QUARTER)] + [Offer(deal, products, QUARTER) for deal, products in brands]
+    summary, run = write_in_time(prices | {BREAD: 800}, offers + list(others))
     assert summary == f"HELD for {len(brands)} conflicts, see conflicts.csv"
-    assert pairs_to_decide() == [(1, 2 + at) for at in range(len(brands))]
+    assert run.pairs_to_decide() == [(1, 2 + at) for at in range(len(brands))]
 
-    for offer, _, units, advertised, without_offer in samples():
+    for offer, _, units, advertised, without_offer in run.samples():
         shelf = [prices[unit] for unit in units]
         by_brand = sum(total(deal, [prices[unit] for unit in units if unit in products]) for deal, products in brands)
         assert (advertised, without_offer) == ((total(large, shelf), by_brand) if offer == 1 else (by_brand, sum(shelf)))
@@ -25,7 +23,7 @@ def expect_conflicts(prices, large, brands, others=()):
 
 
 def bread(days):
-    return [("10% off", [BREAD], day, day) for day in range(days)]
+    return [Offer("10% off", [BREAD], range(day, day + 1)) for day in range(days)]
 
 
 # Each brand has five beers, at seven prices in all. A set that's spread over the brands needs the large
@@ -54,6 +52,6 @@ for _ in range(40):
         prices |= {beer: rng.randrange(300, 900, 10) for beer in brands[-1][1]} | {brands[-1][1][0]: 500}
 
     # A worse offer with as large a set has to be dropped.
-    worse = [(f"{size} for R$ 999,00", list(prices), 0, 89)] if rng.random() < 0.3 else []
+    worse = [Offer(f"{size} for R$ 999,00", list(prices), QUARTER)] if rng.random() < 0.3 else []
     prices = dict(sorted(prices.items()))
     expect_conflicts(prices, f"{size} for {paid}", brands, worse + bread(rng.choice([0, 0, 5])))

@@ -2,10 +2,8 @@
 # A mix-and-match on a whole store of 20,000 products conflicts with thousands of small offers. The
 # built program, $PROGRAM, has to report that within ten seconds, with baskets that show it.
 import random
-import sys
 
-sys.dont_write_bytecode = True
-from one_store import pairs_to_decide, samples, total, write
+from harness import QUARTER, Offer, total, write_in_time
 
 products = range(1, 20001)
 
@@ -13,20 +11,20 @@ products = range(1, 20001)
 # `wide` is a discount on everything, or None. Each small offer has the deal `deep` for a fortnight.
 def expect_conflicts(prices, mix, wide, deep, count=2000):
     width = len(products) // count
-    small = [(deep, products[width * at:width * (at + 1)], at % 77, at % 77 + 13) for at in range(count)]
-    offers = [(deal, products, 0, 89) for deal in (mix, wide) if deal] + small
-    assert write(prices, offers).startswith("HELD for ")
+    small = [Offer(deep, products[width * at:width * (at + 1)], range(at % 77, at % 77 + 14)) for at in range(count)]
+    offers = [Offer(deal, products, QUARTER) for deal in (mix, wide) if deal] + small
+    summary, run = write_in_time(prices, offers)
+    assert summary.startswith("HELD for ")
     wide_rivals = [1, 2] if wide and "%" not in deep else [1]
-    assert pairs_to_decide() == [(one, other) for one in wide_rivals for other in range(one + 1, len(offers) + 1)]
+    assert run.pairs_to_decide() == [(one, other) for one in wide_rivals for other in range(one + 1, len(offers) + 1)]
 
     def alone(product, day):
-        *_, first, last = small[(product - 1) // width]
-        deals = [wide, deep] if first <= day <= last else [wide]
+        deals = [wide, deep] if day in small[(product - 1) // width].days else [wide]
         percent = max((int(deal.split("%")[0]) for deal in deals if deal and "%" in deal), default=0)
         return prices[product] * (100 - percent) // 100
 
-    for offer, day, units, advertised, without_offer in samples():
-        deal, shelf = offers[offer - 1][0], [prices[unit] for unit in units]
+    for offer, day, units, advertised, without_offer in run.samples():
+        deal, shelf = offers[offer - 1].deal, [prices[unit] for unit in units]
         assert advertised < without_offer
         if "%" in deal:
             assert (advertised, without_offer) == (alone(units[0], day), sum(shelf))
