@@ -5,8 +5,8 @@
 import ./plan { OfferIndex }
 
 // For a whole store, over all its days and rounds. A step is about as long as the pricer takes for
-// one entry of its table. This many take a minute where they run quickest, so with fewer, a store
-// that can be judged within a minute could be held.
+// one entry of its table. This many take half a minute to two, by the plan and the machine. A store
+// is worth waiting that long for, and with fewer, some that are released in time would be held.
 pub const most_steps = 1_500_000_000
 
 // For one search for a set, which is exponential where a large set's rivals also overlap each
